@@ -1,0 +1,19 @@
+# Notes
+
+## Open questions about the spec
+- **Does a flow return with a result?** The spec speaks of "how each nested flow can return". We take
+  that to mean that a screen may return a named result, and that the screen beneath may react to it.
+- **What if the bottom screen returns?** There's nothing beneath to reveal, so the app closes.
+- **May a screen cost nothing?** No. A loop of free screens would grow the stack forever and leave
+  the peak alone, so it would be neither bounded nor unbounded. Such a screen is refused.
+- **Do both screens count during a replace?** No. The old one is gone before the new one counts, so
+  the peak is always the weight of a stack that a user can rest on.
+
+## Rules that must always hold
+1. If I make the listed taps, I get the reported stack, and its screens' costs add up to the peak.
+2. No taps, however many, make a stack heavier than the reported peak.
+3. A loop is called unbounded only if I can reach it and repeat it forever, and each repetition
+   leaves more on the stack.
+4. Returning always reveals the screen directly beneath.
+5. Every valid description gets an answer, without listing every possible stack.
+6. A description with a mistake in it is refused, with the line, and never analyzed in part.
