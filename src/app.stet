@@ -1,0 +1,23 @@
+// An app's navigation: its screens, and what a tap or a returned result does on each.
+import ./memory { Cost }
+
+// A position in `App.screens`.
+pub type ScreenId = Size
+
+// What a screen tells the one beneath as it returns. A plain return has the empty result.
+pub type Result = Text
+
+pub type Action =
+  | push(ScreenId)     // open a screen on top of this one
+  | replace(ScreenId)  // swap this screen for another
+  | back(Result)       // remove this screen, and give the result to the one beneath
+  | home               // clear the stack, and leave only the home screen
+
+pub data Screen {
+  name: Text,
+  cost: Cost,
+  taps: Map<Text, Action> = Map(),        // by the tap's label
+  handlers: Map<Result, Action> = Map(),  // run at once, when the screen above returns that result
+}
+
+pub data App { screens: List<Screen>, start: ScreenId, home: ScreenId }

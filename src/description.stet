@@ -1,0 +1,150 @@
+// Reads the text that describes an app. README.md gives the format.
+import ./app { Action, App, Screen, ScreenId }
+import ./memory
+
+pub data Mistake { line: Int, problem: Problem }
+
+pub type Problem =
+  | unknown_statement(Text)
+  | bad_name(Text)
+  | bad_cost
+  | bad_trigger
+  | bad_action
+  | unknown_screen(Text)
+  | outside_screen
+  | repeated(Text)
+  | no_screens
+
+pub fn Problem.message(self) -> Text {
+  match self {
+    :unknown_statement(word) => "expected screen, tap, on, start or home, but found \"{word}\""
+    :bad_name(text) => "expected a name of one word, but found \"{text}\""
+    :bad_cost => "expected a cost such as 800 KB or 12.5 MB, in whole KB from 1 KB to 1000000 MB"
+    :bad_trigger => "expected \"tap LABEL -> ACTION\" or \"on RESULT -> ACTION\""
+    :bad_action => "expected push SCREEN, replace SCREEN, return, return RESULT or home"
+    :unknown_screen(name) => "there is no screen named \"{name}\""
+    :outside_screen => "an action has to come after its screen"
+    :repeated(what) => "\"{what}\" is given twice"
+    :no_screens => "there are no screens"
+  }
+}
+
+// A line without its comment, split after its first word.
+type Statement { line: Int, keyword: Str, rest: Str }
+
+// What has been read so far. `ids` is complete from the start, since an action may name a screen
+// that comes later.
+type Draft {
+  ids: Map<Text, ScreenId>,
+  screens: List<Screen> = [],
+  start: ScreenId? = none,
+  home: ScreenId? = none,
+}
+
+pub fn parse(text: Str) -> App {
+  statements = split_statements(text)
+  var draft = Draft { ids: number_screens(statements) }
+  for statement in statements {
+    draft.add(statement) catch problem { fail Mistake { line: statement.line, problem } }
+  }
+
+  if draft.screens.is_empty() { fail Mistake { line: 1, problem: :no_screens } }
+  home = draft.home else 0
+  App { screens: draft.screens, start: draft.start else home, home }
+}
+
+fn split_statements(text: Str) -> List<Statement> {
+  var statements = List<Statement>()
+  for index, line in text.trim_prefix("\u{feff}").lines() {
+    (code, _) = line.cut('#')
+    (keyword, rest) = split_first_word(code)
+    if not keyword.is_empty() {
+      statements.push(Statement { line: index + 1, keyword, rest })
+    }
+  }
+
+  statements
+}
+
+fn split_first_word(text: Str) -> (Str, Str) {
+  trimmed = text.trim()
+  word = trimmed.words().first() else ""
+  (word, trimmed[word.size..].trim())
+}
+
+fn number_screens(statements: [Statement]) -> Map<Text, ScreenId> {
+  var ids = Map<Text, ScreenId>()
+  for statement in statements {
+    if statement.keyword != "screen" { continue }
+    (name, _) = split_first_word(statement.rest)
+    if not ids.has(name) { ids[name] = ids.size }
+  }
+
+  ids
+}
+
+fn Draft.add(edit self, statement: Statement) {
+  match statement.keyword {
+    "screen" => @add_screen(statement.rest)
+    "tap" => @add_tap(statement.rest)
+    "on" => @add_handler(statement.rest)
+    "start" => {
+      if @start is not none { fail Problem.repeated("start") }
+      @start = @find_screen(statement.rest)
+    }
+    "home" => {
+      if @home is not none { fail Problem.repeated("home") }
+      @home = @find_screen(statement.rest)
+    }
+    else => fail Problem.unknown_statement(statement.keyword)
+  }
+}
+
+fn Draft.add_screen(edit self, text: Str) {
+  (name, amount) = split_first_word(text)
+  if @find_screen(name) < @screens.size { fail Problem.repeated("screen {name}") }
+  cost = memory.parse_cost(amount) else fail Problem.bad_cost
+  @screens.push(Screen { name, cost })
+}
+
+fn Draft.add_tap(edit self, text: Str) {
+  (label, action) = @parse_trigger(text)
+  edit screen = @screens.last() else fail Problem.outside_screen
+  if screen.taps.has(label) { fail Problem.repeated("tap {label}") }
+  screen.taps[label] = action
+}
+
+fn Draft.add_handler(edit self, text: Str) {
+  (trigger, action) = @parse_trigger(text)
+  result = parse_name(trigger)
+  edit screen = @screens.last() else fail Problem.outside_screen
+  if screen.handlers.has(result) { fail Problem.repeated("on {result}") }
+  screen.handlers[result] = action
+}
+
+// Reads "TRIGGER -> ACTION".
+fn Draft.parse_trigger(self, text: Str) -> (Text, Action) {
+  (trigger, some(action)) = text.cut_text("->") else fail Problem.bad_trigger
+  if trigger.is_blank() { fail Problem.bad_trigger }
+  (trigger.trim(), @parse_action(action))
+}
+
+fn Draft.parse_action(self, text: Str) -> Action {
+  match text.words().list() {
+    ["push", name] => :push(@find_screen(name))
+    ["replace", name] => :replace(@find_screen(name))
+    ["return"] => :back("")
+    ["return", result] => :back(result)
+    ["home"] => :home
+    else => fail Problem.bad_action
+  }
+}
+
+fn Draft.find_screen(self, text: Str) -> ScreenId {
+  @ids.get(parse_name(text)) else fail Problem.unknown_screen(text)
+}
+
+fn parse_name(text: Str) -> Text {
+  if text.words().count() != 1 { fail Problem.bad_name(text) }
+  text
+}

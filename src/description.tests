@@ -1,0 +1,103 @@
+const payments = """
+  # The app opens on a splash screen.
+  start Splash
+
+  screen Home 12 MB
+    tap Send money -> push Amount  # A label may have spaces.
+    on paid -> home
+
+  screen Amount 800KB
+    tap Pay->return paid
+    tap Back -> return
+
+  screen Splash 2.5 MB
+    tap Continue -> replace Home
+  """
+
+test "a description gives screens, taps and handlers" {
+  expect parse(payments) == App {
+    screens: [
+      Screen {
+        name: "Home",
+        cost: 12_000,
+        taps: Map.of_pairs([("Send money", :push(1))]),
+        handlers: Map.of_pairs([("paid", :home)]),
+      },
+      Screen {
+        name: "Amount",
+        cost: 800,
+        taps: Map.of_pairs([("Pay", :back("paid")), ("Back", :back(""))]),
+      },
+      Screen { name: "Splash", cost: 2500, taps: Map.of_pairs([("Continue", :replace(0))]) },
+    ],
+    start: 2,
+    home: 0,
+  }
+}
+
+test "the app starts at home, which is the first screen unless it's named" {
+  screens = "screen A 1 MB\nscreen B 1 MB\n"
+  expect parse(screens) is App { start: 0, home: 0, .. }
+  expect parse("{screens}home B") is App { start: 1, home: 1, .. }
+  expect parse("{screens}home B\nstart A") is App { start: 0, home: 1, .. }
+}
+
+test "tabs, Windows line ends and a byte-order mark change nothing" {
+  expect parse("\u{feff}" + payments.replace("\n", "\r\n")) == parse(payments)
+  expect parse("screen\tA\t1\tMB\n\ttap\tx\t->\tpush\tA") == parse("screen A 1 MB\ntap x -> push A")
+}
+
+fn mistake(text: Str) -> Text {
+  _ = parse(text) catch e { return "{e.line}: {e.problem.message()}" }
+  "accepted"
+}
+
+test "a mistake in a screen is refused with its line" {
+  expect mistake("# nothing") == "1: there are no screens"
+  expect mistake("\nscren A") == `2: expected screen, tap, on, start or home, but found "scren"`
+  expect mistake("screen") == `1: expected a name of one word, but found ""`
+  expect parse(each("screen A", "screen A 0 MB", "screen A B 1 MB")) fails Mistake {
+    line: 1,
+    problem: :bad_cost,
+  }
+
+  expect mistake("screen A 1 MB\nscreen A 2 MB") == `2: "screen A" is given twice`
+  expect mistake("start B\nscreen A 1 MB") == `1: there is no screen named "B"`
+  expect mistake("screen A 1 MB\nhome A\nhome A") == `3: "home" is given twice`
+  expect mistake("screen A 1 MB\nstart A\nstart A") == `3: "start" is given twice`
+}
+
+test "a mistake in an action is refused with its line" {
+  a = "screen A 1 MB\n"
+  expect parse(each("tap x -> home\n{a}", "on x -> home\n{a}")) fails Mistake {
+    line: 1,
+    problem: :outside_screen,
+  }
+
+  expect parse(a + each("tap x", "tap -> home", "on -> home")) fails Mistake {
+    line: 2,
+    problem: :bad_trigger,
+  }
+
+  expect parse(
+    a + "tap x -> " + each("", "push", "push A A", "pop", "home A", "return a b")
+  ) fails Mistake { line: 2, problem: :bad_action }
+  expect mistake("{a}tap x -> replace a") == `2: there is no screen named "a"`
+  expect mistake("{a}on a b -> home") == `2: expected a name of one word, but found "a b"`
+  expect mistake("{a}tap x -> home\ntap x -> return") == `3: "tap x" is given twice`
+  expect mistake("{a}on x -> home\non x -> return") == `3: "on x" is given twice`
+}
+
+test "a damaged description is refused, or names only screens that exist" (at: u16, byte: u8?) {
+  var bytes = copy payments.bytes
+  index = Int(at) % bytes.size
+  if byte is some(new) { bytes[index] = new } else { bytes.truncate(index) }
+  app = parse(bytes.utf8_lossy()) catch _ { return }
+
+  expect app.start < app.screens.size and app.home < app.screens.size
+  for screen in app.screens {
+    for action in screen.taps.values() + screen.handlers.values() {
+      if action is :push(target) | :replace(target) { expect target < app.screens.size }
+    }
+  }
+}
