@@ -1,0 +1,81 @@
+// A slow and obvious model for the tests: a phone that keeps a real stack, and a search that lists
+// stacks one by one. It's written from the spec, and calls nothing of the analysis.
+import random
+import ./app { Action, App, Screen }
+
+// `result` is what the bottom screen returned, once the stack is empty.
+pub data Phone { stack: List<Int>, result: Text? = none, went_home: Bool = false }
+
+pub fn Phone.tap(edit self, app: App, label: Str) {
+  top = @stack.last() else panic("the app has closed")
+  var action = app.screens[top].taps.get(label) else panic("the screen has no such tap")
+  while action is :back(result) {
+    _ = @stack.pop()
+    revealed = @stack.last() else {
+      @result = result
+      return
+    }
+
+    action = app.screens[revealed].handlers.get(result) else return
+  }
+
+  match action {
+    :push(screen) => @stack.push(screen)
+    :replace(screen) => @stack[@stack.size - 1] = screen
+    :home => {
+      @stack = [app.home]
+      @went_home = true
+    }
+    :back(_) => panic("the loop took every return")
+  }
+}
+
+pub fn Phone.weight(self, app: App) -> Int { @stack.sum(screen => app.screens[screen].cost) }
+
+// Every state that taps can lead to with at most `max_depth` screens, and the fewest taps to it.
+pub fn explore(app: App, start: Int, max_depth: Int) -> Map<Phone, Int> {
+  var taps_to = Map.of_pairs([(Phone { stack: [start] }, 0)])
+  var order: List<Phone> = [Phone { stack: [start] }], done = 0
+  while done < order.size {
+    phone = copy order[done]
+    done += 1
+    top = phone.stack.last() else continue
+    for label, _ in app.screens[top].taps {
+      var next = copy phone
+      next.tap(app, label)
+      if next.stack.size > max_depth or taps_to.has(next) { continue }
+      taps_to[next] = taps_to[phone] + 1
+      order.push(next)
+    }
+  }
+
+  taps_to
+}
+
+// An app of up to five screens. Most pushes lead to a later screen, or nearly every app would loop.
+pub fn small_app(seed: Int) -> App {
+  var rng = random.new(seed), screens = List<Screen>()
+  count = 1 + rng.below(5)
+  for id in 0..count {
+    var screen = Screen { name: "S{id}", cost: 1 + rng.below(4) }
+    for n in 0..rng.below(4) { screen.taps["t{n}"] = random_action(edit rng, id, count) }
+    for result in ["yes", "no"] {
+      if rng.below(3) > 0 { screen.handlers[result] = random_action(edit rng, id, count) }
+    }
+
+    screens.push(screen)
+  }
+
+  home = if rng.below(2) == 0 { 0 } else { rng.below(count) }
+  App { screens, start: if rng.below(4) > 0 { 0 } else { rng.below(count) }, home }
+}
+
+fn random_action(edit rng: random.Rng, from: Int, count: Int) -> Action {
+  match rng.below(16) {
+    0..=5 if from + 1 < count => :push(from + 1 + rng.below(count - from - 1))
+    6 => :push(rng.below(count))
+    7..=9 => :replace(rng.below(count))
+    10 => :home
+    else => :back(["yes", "yes", "no", "no", ""][rng.below(5)])
+  }
+}

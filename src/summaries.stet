@@ -1,0 +1,90 @@
+// Works out all that each screen can do, counting what happens in the flows that it opens.
+//
+// Taps give the first moves, and a move that opens a screen joins with one that returns from it to
+// give another. Taking the shortest candidate first, as Dijkstra's algorithm does, finds each move
+// by its fewest taps.
+import ./app { Action, App, Result, ScreenId }
+import ./moves { Move, MoveId, add_counts }
+
+pub data Summary {
+  returns: Map<Result, MoveId> = Map(),  // the ways that the flow which starts here can return
+  onward: Map<Action, MoveId> = Map(),   // the screen's pushes and replaces, and going home
+}
+
+pub data Summaries { moves: List<Move>, by_screen: List<Summary> }
+
+pub fn Summary.can(self, action: Action) -> Bool {
+  if action is :back(result) { @returns.has(result) } else { @onward.has(action) }
+}
+
+pub fn summarize(app: App) -> Summaries {
+  var queue = Queue {}
+  for id, screen in app.screens {
+    for label, action in screen.taps {
+      queue.push(Move { screen: id, action, recipe: :tap(label), tap_count: 1 })
+    }
+  }
+
+  var moves = List<Move>(), by_screen = List.filled(app.screens.size, Summary {})
+  var openers = List.filled(app.screens.size, List<MoveId>())  // the moves that lead to each screen
+  while queue.pop() is some(move) {
+    if by_screen[move.screen].can(move.action) { continue }
+    id = moves.size
+    moves.push(move)
+
+    edit summary = by_screen[move.screen]
+    if move.action is :back(result) {
+      summary.returns[result] = id
+    } else {
+      summary.onward[move.action] = id
+    }
+
+    pairs: List<(MoveId, MoveId)> = match move.action {
+      :back(_) => openers[move.screen].map(opener => (opener, id))
+      :push(target) | :replace(target) => {
+        openers[target].push(id)
+        by_screen[target].returns.map((_, closer) => (id, closer))
+      }
+      :home => []
+    }
+
+    for (opener, closer) in pairs {
+      joined = join(app, moves, opener, closer) else continue
+      if not by_screen[joined.screen].can(joined.action) { queue.push(joined) }
+    }
+  }
+
+  Summaries { moves, by_screen }
+}
+
+// The move that opens a screen and then returns from it. There's none if the result has no handler,
+// since the user is then just back where they began.
+fn join(app: App, moves: [Move], opener: MoveId, closer: MoveId) -> Move? {
+  screen = moves[opener].screen
+  tap_count = add_counts(moves[opener].tap_count, moves[closer].tap_count)
+  match (moves[opener].action, moves[closer].action) {
+    (:push(_), :back(result)) => {
+      action = try app.screens[screen].handlers.get(result)
+      Move { screen, action, recipe: :nested(opener, closer), tap_count }
+    }
+    (:replace(_), :back(result)) => {
+      Move { screen, action: :back(result), recipe: :replaced(opener, closer), tap_count }
+    }
+    else => panic("an opener pushes or replaces, and a closer returns")
+  }
+}
+
+// Candidate moves, shortest first. Ties go to the earliest, so reports follow the description.
+type Queue { heap: Heap<Candidate> = Heap(), pushed: Int = 0 }
+type Candidate { move: Move, turn: Int }
+
+fn Queue.push(edit self, take move: Move) {
+  @heap.push(Candidate { move, turn: @pushed }, comes_first)
+  @pushed += 1
+}
+
+fn Queue.pop(edit self) -> Move? { (try @heap.pop(comes_first)).move }
+
+fn comes_first(a: Candidate, b: Candidate) -> Bool {
+  (a.move.tap_count, a.turn) < (b.move.tap_count, b.turn)
+}

@@ -1,0 +1,71 @@
+import ./description
+import ./phone { Phone, explore, small_app }
+
+// The results that the first screen's flow can return, each with its taps.
+fn ways_to_return(text: Str) -> List<Text> {
+  summaries = summarize(description.parse(text))
+  summaries.by_screen[0].returns.map((result, id) => "{result}: {labels(summaries, id).join(" ")}")
+}
+
+fn labels(summaries: Summaries, id: MoveId) -> List<Text> {
+  moves.split(summaries.moves, [id], Set()).map(part => {
+    :tap(label) = summaries.moves[part].recipe else panic("nothing was kept whole")
+    label
+  })
+}
+
+test "a flow returns through the screens that replace it and the flows that it opens" {
+  text = """
+    screen Amount 1 MB
+      tap cancel -> return canceled
+      tap next -> replace Confirm
+    screen Confirm 1 MB
+      tap pay -> push Pin
+      on ok -> return paid
+      on locked -> return failed
+    screen Pin 1 MB
+      tap enter -> return ok
+    """
+  expect ways_to_return(text) == ["canceled: cancel", "paid: next pay enter"]
+}
+
+test "a result goes to the screen directly beneath, and no further" {
+  text = """
+    screen A 1 MB
+      tap b -> push B
+      on done -> return done
+    screen B 1 MB
+      tap c -> push C
+    screen C 1 MB
+      tap finish -> return done
+    """
+  expect ways_to_return(text).is_empty()
+}
+
+test "a flow that only waits for itself never returns" {
+  expect ways_to_return("screen A 1 MB\ntap again -> push A\non done -> return done").is_empty()
+}
+
+fn check_against_phone(app: App) {
+  summaries = summarize(app)
+  for screen, summary in summaries.by_screen {
+    for result, id in summary.returns {
+      taps = labels(summaries, id)
+      var phone = Phone { stack: [screen] }
+      for label in taps { phone.tap(app, label) }
+      expect phone == Phone { stack: [], result }
+      expect taps.size == summaries.moves[id].tap_count
+    }
+
+    for phone, tap_count in explore(app, screen, 4) {
+      if phone.result is some(result) and not phone.went_home {
+        expect summary.returns.get(result) is some(id)
+          and summaries.moves[id].tap_count <= tap_count
+      }
+    }
+  }
+}
+
+test "every summarized return happens on a phone, and a phone finds no other or shorter one" {
+  for seed in 0..1000 { check_against_phone(small_app(seed)) }
+}
