@@ -21,3 +21,15 @@ pub data Screen {
 }
 
 pub data App { screens: List<Screen>, start: ScreenId, home: ScreenId }
+
+// The screen that an action opens. What a return reveals depends on the stack, so it has none.
+pub fn App.target(self, action: Action) -> ScreenId? {
+  match action {
+    :push(screen) | :replace(screen) => screen
+    :home => @home
+    :back(_) => none
+  }
+}
+
+// The memory that a stack holds, in kilobytes.
+pub fn App.weigh(self, stack: [ScreenId]) -> Int { stack.sum(screen => @screens[screen].cost) }

@@ -30,6 +30,10 @@ pub fn Phone.tap(edit self, app: App, label: Str) {
   }
 }
 
+pub fn Phone.tap_all(edit self, app: App, labels: [Text]) {
+  for label in labels { @tap(app, label) }
+}
+
 pub fn Phone.weight(self, app: App) -> Int { @stack.sum(screen => app.screens[screen].cost) }
 
 // Every state that taps can lead to with at most `max_depth` screens, and the fewest taps to it.

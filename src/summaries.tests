@@ -1,17 +1,13 @@
 import ./description
+import ./labels { labels }
 import ./phone { Phone, explore, small_app }
 
 // The results that the first screen's flow can return, each with its taps.
 fn ways_to_return(text: Str) -> List<Text> {
   summaries = summarize(description.parse(text))
-  summaries.by_screen[0].returns.map((result, id) => "{result}: {labels(summaries, id).join(" ")}")
-}
-
-fn labels(summaries: Summaries, id: MoveId) -> List<Text> {
-  moves.split(summaries.moves, [id], Set()).map(part => {
-    :tap(label) = summaries.moves[part].recipe else panic("nothing was kept whole")
-    label
-  })
+  summaries.by_screen[0].returns.map(
+    (result, id) => "{result}: {labels(summaries.moves, [id]).join(" ")}"
+  )
 }
 
 test "a flow returns through the screens that replace it and the flows that it opens" {
@@ -50,9 +46,9 @@ fn check_against_phone(app: App) {
   summaries = summarize(app)
   for screen, summary in summaries.by_screen {
     for result, id in summary.returns {
-      taps = labels(summaries, id)
+      taps = labels(summaries.moves, [id])
       var phone = Phone { stack: [screen] }
-      for label in taps { phone.tap(app, label) }
+      phone.tap_all(app, taps)
       expect phone == Phone { stack: [], result }
       expect taps.size == summaries.moves[id].tap_count
     }
