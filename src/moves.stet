@@ -18,6 +18,12 @@ pub data Move { screen: ScreenId, action: Action, recipe: Recipe, tap_count: Int
 // routes by length, and routes that long may as well tie.
 pub fn add_counts(first: Int, second: Int) -> Int { first.saturating_add(second) }
 
+pub fn count_taps(moves: [Move], route: [MoveId]) -> Int {
+  var count = 0
+  for id in route { count = add_counts(count, moves[id].tap_count) }
+  count
+}
+
 // Splits the moves of a route into the moves that they're built from, down to single taps, except
 // for those that `keep_whole` picks.
 pub fn split(moves: [Move], route: [MoveId], keep_whole: Set<MoveId>) -> List<MoveId> {

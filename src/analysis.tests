@@ -1,0 +1,92 @@
+import ./description
+import ./labels { labels }
+import ./phone { Phone, explore, small_app }
+
+// The peak as "kilobytes: stack, by taps".
+fn peak_of(text: Str) -> Text {
+  app = description.parse(text)
+  analysis = analyze(app)
+  :bounded(peak) = analysis.verdict else return "unbounded"
+  names = peak.stack.map(screen => app.screens[screen].name).join(" ")
+  "{peak.kilobytes}: {names}, by {labels(analysis.survey.summaries.moves, peak.route).join(" ")}"
+}
+
+test "the first screen may be the peak" {
+  expect peak_of("screen A 5 KB\ntap quit -> return\nscreen Unused 9 KB") == "5: A, by "
+}
+
+test "the heaviest stack needn't be the deepest" {
+  text = """
+    screen Home 1 KB
+      tap deep -> push A
+      tap scan -> push Camera
+    screen A 2 KB
+      tap on -> push B
+    screen B 2 KB
+    screen Camera 5 KB
+    """
+  expect peak_of(text) == "6: Home Camera, by scan"
+}
+
+test "a replaced screen no longer counts" {
+  text = "screen A 3 KB\ntap b -> replace B\nscreen B 4 KB\ntap a -> replace A"
+  expect peak_of(text) == "4: B, by b"
+}
+
+test "a handler counts only if its result can arrive" {
+  text = """
+    screen Home 1 KB
+      tap pay -> push Pin
+      on ok -> push Receipt
+      on locked -> push Camera
+    screen Pin 2 KB
+      tap enter -> return ok
+    screen Receipt 5 KB
+    screen Camera 50 KB
+    """
+  expect peak_of(text) == "6: Home Receipt, by pay enter"
+}
+
+test "going home may be the way to the peak, even with the first screen on top" {
+  text = """
+    start Login
+    screen Home 10 KB
+      tap switch -> push Login
+    screen Login 3 KB
+      tap enter -> home
+    """
+  expect peak_of(text) == "13: Home Login, by enter switch"
+}
+
+test "of two stacks that tie, the nearer one is reported" {
+  text = """
+    screen Home 1 KB
+      tap far -> push A
+      tap near -> push C
+    screen A 2 KB
+      tap on -> push B
+    screen B 2 KB
+    screen C 4 KB
+    """
+  expect peak_of(text) == "5: Home C, by near"
+}
+
+fn check_against_phone(app: App) {
+  analysis = analyze(app)
+  :bounded(peak) = analysis.verdict else return  // loops.tests checks the other verdict.
+  taps = labels(analysis.survey.summaries.moves, peak.route)
+  var phone = Phone { stack: [app.start] }
+  phone.tap_all(app, taps)
+  expect phone.stack == peak.stack and phone.weight(app) == peak.kilobytes
+
+  for other, tap_count in explore(app, app.start, app.screens.size + 1) {
+    expect other.weight(app) <= peak.kilobytes
+    if other.weight(app) == peak.kilobytes { expect tap_count >= taps.size }
+  }
+}
+
+test "the taps build the peak on a phone, which finds no heavier stack and no shorter way" {
+  for seed in 0..5000 { check_against_phone(small_app(seed)) }
+}
+
+test "the same holds for any seed" (seed: u32) { check_against_phone(small_app(seed)) }

@@ -1,0 +1,87 @@
+// Finds the heaviest stack of an app that has no growing loop.
+import ./app { App, ScreenId }
+import ./moves { Move, count_taps }
+import ./routes { Route }
+import ./survey { Survey }
+
+pub data Peak {
+  kilobytes: Int,
+  stack: List<ScreenId>,  // bottom first
+  route: Route,           // from launch
+}
+
+// A screen that can be alone on the stack, and how to get there.
+type Bottom { screen: ScreenId, route: Route }
+
+// For each screen, the most memory that can be beneath it, or none if it's never shown.
+//
+// With no growing loop, only replaces link the screens of a group, so they share one answer. Every
+// other link leads to a group with a lower number, so one pass downward finds the longest paths.
+pub fn most_beneath(app: App, survey: Survey) -> List<Int?> {
+  groups = survey.groups
+  var by_group = List.filled(groups.count, 0)
+  var by_screen = List<Int?>.filled(app.screens.size, none)
+  for group in reverse 0..groups.count {
+    for screen in groups.members(group) {
+      if not survey.from_start.reaches(screen) { continue }
+      by_screen[screen] = by_group[group]
+      for action, id in survey.summaries.by_screen[screen].onward {
+        (:push(target) | :replace(target)) = action else continue
+        beneath = by_group[group] + weight_kept(app, survey.summaries.moves[id])
+        by_group[groups.labels[target]] = max(by_group[groups.labels[target]], beneath)
+      }
+    }
+  }
+
+  by_screen
+}
+
+// What a move adds beneath the screen that it opens.
+fn weight_kept(app: App, move: Move) -> Int {
+  if move.action is :push(_) { app.screens[move.screen].cost } else { 0 }
+}
+
+// Of the stacks that are equally heavy, picks the one that's the fewest taps from launch.
+pub fn find(app: App, survey: Survey, beneath: [Int?]) -> Peak {
+  moves = survey.summaries.moves
+  totals = List<Int?>.filled_by(beneath.size, id => beneath[id].map(b => b + app.screens[id].cost))
+  kilobytes = totals.filter_map(total => total).max() else panic("the first screen is shown")
+
+  var candidates = List<Route>()
+  for bottom in bottoms(app, survey) {
+    if beneath[bottom.screen] != 0 { continue }
+    climbs = routes.shortest(app, survey.summaries, bottom.screen, move => {
+      keeps_up(app, beneath, move)
+    })
+
+    var tops = List<ScreenId>()
+    for screen, total in totals {
+      if total == kilobytes and climbs.reaches(screen) { tops.push(screen) }
+    }
+
+    top = tops.min_by(screen => climbs.tap_count(screen)) else continue
+    candidates.push(bottom.route + climbs.to(moves, top))
+  }
+
+  route = candidates.min_by(route => count_taps(moves, route))
+    else panic("the heaviest stack is built on some bottom screen")
+  Peak { kilobytes, stack: routes.follow(app, moves, app.start, route), route }
+}
+
+// Whether a move, made with the most beneath its screen, leaves the most beneath the next one. The
+// heaviest stack is built from these moves alone.
+fn keeps_up(app: App, beneath: [Int?], move: Move) -> Bool {
+  (:push(target) | :replace(target)) = move.action else return false
+  beneath[move.screen] is some(weight) and beneath[target] == weight + weight_kept(app, move)
+}
+
+fn bottoms(app: App, survey: Survey) -> List<Bottom> {
+  moves = survey.summaries.moves
+  var found: List<Bottom> = [Bottom { screen: app.start, route: [] }]
+  if survey.from_start.nearest_move(moves, move => move.action is :home) is some(id) {
+    route = survey.from_start.to(moves, moves[id].screen) + [id]
+    found.push(Bottom { screen: app.home, route })
+  }
+
+  found
+}
