@@ -17,6 +17,16 @@ pub fn Summary.can(self, action: Action) -> Bool {
   if action is :back(result) { @returns.has(result) } else { @onward.has(action) }
 }
 
+// The results that can come back to a screen from the flows that it opens.
+pub fn Summaries.received_by(self, screen: ScreenId) -> Set<Result> {
+  var results = Set<Result>()
+  for action, _ in @by_screen[screen].onward {
+    if action is :push(target) { results.extend(@by_screen[target].returns.keys()) }
+  }
+
+  results
+}
+
 pub fn summarize(app: App) -> Summaries {
   var queue = Queue {}
   for id, screen in app.screens {

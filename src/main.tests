@@ -1,0 +1,123 @@
+// These tests run the real main on a simulated machine.
+import server/scenarios { CommandResult, run_command }
+
+const payments: [u8] = embed "../examples/payments.nav"
+const pay_again: [u8] = embed "../examples/pay-again.nav"
+
+fn with_tool(scene: fn()) {
+  scenarios.run(main, autostart: false, scene: () => {
+    scenarios.write_file("payments.nav", payments)
+    scenarios.write_file("pay-again.nav", pay_again)
+    scene()
+  })
+}
+
+test "a bounded app gets its heaviest stack and the taps that lead there" with scenarios {
+  stdout = """
+    Bounded: the stack holds at most 45.5 MB.
+
+    Heaviest stack, bottom first:
+      Home      14 MB
+      Receipt  9.5 MB
+      Share     22 MB
+
+    Taps from launch:
+      1. On Splash, tap Continue
+      2. On Home, tap Send money
+      3. On Amount, tap Next
+      4. On Confirm, tap Pay
+      5. On Pin, tap Enter
+      6. On Receipt, tap Share
+
+    How each nested flow can return:
+      Amount returns (no result), paid
+      Pin returns ok
+      Receipt never returns
+      Share returns (no result)
+      History returns (no result)
+
+    """
+  with_tool(() => {
+    expect run_command("payments.nav") == CommandResult { stdout }
+  })
+}
+
+test "an unbounded app gets a loop, and exits with 1" with scenarios {
+  stdout = """
+    Unbounded: a loop adds 9.5 MB each time it's repeated.
+
+    Taps from launch:
+      1. On Home, tap Send money
+      2. On Amount, tap Pay
+      3. On Pin, tap Enter
+
+    Then repeat:
+      1. On Receipt, tap Pay again
+      2. On Amount, tap Pay
+      3. On Pin, tap Enter
+
+    Each time, these are left beneath Receipt:
+      Receipt  9.5 MB
+
+    How each nested flow can return:
+      Amount never returns
+      Pin returns ok
+
+    """
+  with_tool(() => {
+    expect run_command("pay-again.nav") == CommandResult { exit_code: 1, stdout }
+  })
+}
+
+test "what a misspelled result leaves out is listed" with scenarios {
+  input = """
+    screen Home 1 MB
+      tap Pay -> push Pin
+      on okay -> push Receipt
+      on canceled -> home
+    screen Pin 1 MB
+      tap Enter -> return ok
+      tap Back -> return canceled
+    screen Receipt 9 MB
+    """
+  with_tool(() => {
+    (_, unused) = run_command("-", input: input).stdout.cut_text("Not counted:\n")
+    expect unused == "  Home never receives okay\n  Receipt is never shown\n"
+  })
+}
+
+test "a peak may need no taps, and a name can't send escapes to the terminal" with scenarios {
+  stdout = """
+    Bounded: the stack holds at most 1 MB.
+
+    Heaviest stack, bottom first:
+      A\u{fffd}c  1 MB
+
+    Taps from launch:
+      (none)
+
+    Not counted:
+      B\u{fffd}c is never shown
+
+    """
+  with_tool(() => {
+    expect run_command("", input: "screen A\u{1b}c 1 MB\nscreen B\u{1b}c 1 MB")
+      == CommandResult { stdout }
+  })
+}
+
+fn trouble(message: Str) -> CommandResult {
+  CommandResult { exit_code: 2, stderr: "screenstack: {message}\n" }
+}
+
+test "trouble exits with 2, and prints no report" with scenarios {
+  with_tool(() => {
+    expect run_command("x") == trouble(`"x": no such file or folder`)
+    expect run_command("", input: "screen A 1 MB\ntap x -> push B")
+      == trouble(`line 2: there is no screen named "B"`)
+    scenarios.write_file("binary", [0xff, 0xfe])
+    expect run_command("binary") == trouble("the description isn't UTF-8 text")
+    expect run_command("payments.nav pay-again.nav")
+      is CommandResult { exit_code: 2, stdout: "", .. }
+  })
+}

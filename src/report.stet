@@ -1,0 +1,113 @@
+// Writes an analysis for a developer to read.
+import printf
+import unicode
+import ./analysis { Analysis }
+import ./app { App, Result, ScreenId }
+import ./loops { Loop }
+import ./memory
+import ./moves { Move, MoveId, split }
+import ./peaks { Peak }
+import ./survey { Survey }
+
+data Section { title: Text, lines: List<Text> }
+
+pub fn write(app: App, analysis: Analysis) -> Text {
+  moves = analysis.survey.summaries.moves
+  var sections = match analysis.verdict {
+    :bounded(peak) => describe_peak(app, moves, peak)
+    :unbounded(found) => describe_loop(app, moves, found)
+  }
+
+  flows = flow_lines(app, analysis.survey)
+  if not flows.is_empty() {
+    sections.push(section("How each nested flow can return:", flows))
+  }
+
+  unused = unused_lines(app, analysis.survey)
+  if not unused.is_empty() { sections.push(section("Not counted:", unused)) }
+  sections.map(each => each.text()).join("\n")
+}
+
+fn describe_peak(app: App, moves: [Move], peak: Peak) -> List<Section> {
+  [
+    section("Bounded: the stack holds at most {memory.format(peak.kilobytes)}.", []),
+    section("Heaviest stack, bottom first:", stack_lines(app, peak.stack)),
+    section("Taps from launch:", tap_lines(app, moves, peak.route)),
+  ]
+}
+
+fn describe_loop(app: App, moves: [Move], found: Loop) -> List<Section> {
+  name = app.screens[found.screen].name
+  [
+    section("Unbounded: a loop adds {memory.format(found.growth)} each time it's repeated.", []),
+    section("Taps from launch:", tap_lines(app, moves, found.lead_in)),
+    section("Then repeat:", tap_lines(app, moves, found.repeated)),
+    section("Each time, these are left beneath {name}:", stack_lines(app, found.left_behind)),
+  ]
+}
+
+fn tap_lines(app: App, moves: [Move], route: [MoveId]) -> List<Text> {
+  if route.is_empty() { return ["(none)"] }
+  var lines = List<Text>()
+  for index, id in split(moves, route, Set()) {
+    :tap(label) = moves[id].recipe else panic("nothing was kept whole")
+    lines.push("{index + 1}. On {app.screens[moves[id].screen].name}, tap {label}")
+  }
+
+  lines
+}
+
+fn stack_lines(app: App, stack: [ScreenId]) -> List<Text> {
+  var rows = List<List<Text>>()
+  for id in stack {
+    rows.push([app.screens[id].name, memory.format(app.screens[id].cost)])
+  }
+
+  unicode.format_table(rows, [:left, :right]).lines().map(line => copy line)
+}
+
+// A nested flow starts at each screen that the user can push.
+fn flow_lines(app: App, survey: Survey) -> List<Text> {
+  var pushed = Set<ScreenId>()
+  for move in survey.summaries.moves {
+    if move.action is :push(target) and survey.from_start.reaches(move.screen) {
+      _ = pushed.add(target)
+    }
+  }
+
+  pushed.keys().sorted().map(id => {
+    results = survey.summaries.by_screen[id].returns.keys().sorted()
+    "{app.screens[id].name} {describe_results(results)}"
+  })
+}
+
+fn describe_results(results: [Result]) -> Text {
+  if results.is_empty() { return "never returns" }
+  "returns " + results.map(each => if each.is_empty() { "(no result)" } else { each }).join(", ")
+}
+
+// A misspelled result or a forgotten tap hides screens from the peak, so say what was left out.
+fn unused_lines(app: App, survey: Survey) -> List<Text> {
+  var lines = List<Text>()
+  for id, screen in app.screens {
+    if not survey.from_start.reaches(id) {
+      lines.push("{screen.name} is never shown")
+      continue
+    }
+
+    received = survey.summaries.received_by(id)
+    for result, _ in screen.handlers {
+      if not received.has(result) { lines.push("{screen.name} never receives {result}") }
+    }
+  }
+
+  lines
+}
+
+fn section(take title: Text, take lines: List<Text>) -> Section { Section { title, lines } }
+
+fn Section.text(self) -> Text {
+  var text = "{printf.replace_control_chars(@title)}\n"
+  for line in @lines { text.add("  {printf.replace_control_chars(line)}\n") }
+  text
+}
