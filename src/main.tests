@@ -56,7 +56,7 @@ test "an unbounded app gets a loop, and exits with 1" with scenarios {
       2. On Amount, tap Pay
       3. On Pin, tap Enter
 
-    Each time, these are left beneath Receipt:
+    Left beneath Receipt each time:
       Receipt  9.5 MB
 
     How each nested flow can return:

@@ -25,12 +25,12 @@ pub fn count_taps(moves: [Move], route: [MoveId]) -> Int {
 }
 
 // Splits the moves of a route into the moves that they're built from, down to single taps, except
-// for those that `keep_whole` picks.
-pub fn split(moves: [Move], route: [MoveId], keep_whole: Set<MoveId>) -> List<MoveId> {
+// that those in `parts` are kept whole.
+pub fn split(moves: [Move], route: [MoveId], parts: Map<MoveId, Int>) -> List<MoveId> {
   var done = List<MoveId>(), pending = route.reversed()
   while pending.pop() is some(id) {
     match moves[id].recipe {
-      :nested(first, second) | :replaced(first, second) if not keep_whole.has(id) => {
+      :nested(first, second) | :replaced(first, second) if not parts.has(id) => {
         pending.push(second)
         pending.push(first)
       }

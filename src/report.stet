@@ -6,6 +6,7 @@ import ./app { App, Result, ScreenId }
 import ./loops { Loop }
 import ./memory
 import ./moves { Move, MoveId, split }
+import ./parts
 import ./peaks { Peak }
 import ./survey { Survey }
 
@@ -29,29 +30,41 @@ pub fn write(app: App, analysis: Analysis) -> Text {
 }
 
 fn describe_peak(app: App, moves: [Move], peak: Peak) -> List<Section> {
-  [
+  numbers = parts.choose(moves, peak.route)
+  sections: List<Section> = [
     section("Bounded: the stack holds at most {memory.format(peak.kilobytes)}.", []),
     section("Heaviest stack, bottom first:", stack_lines(app, peak.stack)),
-    section("Taps from launch:", tap_lines(app, moves, peak.route)),
+    section("Taps from launch:", tap_lines(app, moves, peak.route, numbers)),
   ]
+  sections + describe_parts(app, moves, numbers)
 }
 
 fn describe_loop(app: App, moves: [Move], found: Loop) -> List<Section> {
+  numbers = parts.choose(moves, found.lead_in + found.repeated)
   name = app.screens[found.screen].name
-  [
+  sections: List<Section> = [
     section("Unbounded: a loop adds {memory.format(found.growth)} each time it's repeated.", []),
-    section("Taps from launch:", tap_lines(app, moves, found.lead_in)),
-    section("Then repeat:", tap_lines(app, moves, found.repeated)),
-    section("Each time, these are left beneath {name}:", stack_lines(app, found.left_behind)),
+    section("Taps from launch:", tap_lines(app, moves, found.lead_in, numbers)),
+    section("Then repeat:", tap_lines(app, moves, found.repeated, numbers)),
+    section("Left beneath {name} each time:", stack_lines(app, found.left_behind)),
   ]
+  sections + describe_parts(app, moves, numbers)
 }
 
-fn tap_lines(app: App, moves: [Move], route: [MoveId]) -> List<Text> {
+fn describe_parts(app: App, moves: [Move], numbers: Map<MoveId, Int>) -> List<Section> {
+  numbers.map((id, number) => {
+    (:nested(first, second) | :replaced(first, second)) =
+      moves[id].recipe else panic("a part is longer than one tap")
+    section("Part {number}:", tap_lines(app, moves, [first, second], numbers))
+  })
+}
+
+fn tap_lines(app: App, moves: [Move], route: [MoveId], numbers: Map<MoveId, Int>) -> List<Text> {
   if route.is_empty() { return ["(none)"] }
   var lines = List<Text>()
-  for index, id in split(moves, route, Set()) {
-    :tap(label) = moves[id].recipe else panic("nothing was kept whole")
-    lines.push("{index + 1}. On {app.screens[moves[id].screen].name}, tap {label}")
+  for index, id in split(moves, route, numbers) {
+    step = if moves[id].recipe is :tap(label) { "tap {label}" } else { "do part {numbers[id]}" }
+    lines.push("{index + 1}. On {app.screens[moves[id].screen].name}, {step}")
   }
 
   lines

@@ -1,0 +1,79 @@
+// These tests read a report as a developer would, and make its taps on the model phone.
+import ./description
+import ./phone { Phone, small_app }
+
+fn report_on(app: App) -> Text { write(app, analysis.analyze(app)) }
+
+// The lines below a title.
+fn lines_under(report: Str, title: Str) -> List<Str> {
+  for paragraph in report.split_text("\n\n") {
+    lines = paragraph.lines()
+    if lines[0] == title { return lines[1..].map(line => line.trim()) }
+  }
+
+  panic("the report has no such title")
+}
+
+fn follow_steps(edit phone: Phone, app: App, report: Str, title: Str) {
+  for line in lines_under(report, title) {
+    if line == "(none)" { continue }
+    words = line.words().list()
+    expect words[2] == "{app.screens[phone.stack[phone.stack.size - 1]].name},"
+    match words[3..] {
+      ["tap", label] => phone.tap(app, label)
+      ["do", "part", number] => follow_steps(edit phone, app, report, "Part {number}:")
+      else => panic("that isn't a step")
+    }
+  }
+}
+
+fn check_report(app: App) {
+  report = report_on(app)
+  headline = report.lines()[0]
+  var phone = Phone { stack: [app.start] }
+  follow_steps(edit phone, app, report, "Taps from launch:")
+
+  if headline.starts_with("Bounded") {
+    expect headline == "Bounded: the stack holds at most {memory.format(phone.weight(app))}."
+    expect lines_under(report, "Heaviest stack, bottom first:")
+        .map(row => row.words().list().join(" "))
+      == phone.stack.map(id => "{app.screens[id].name} {memory.format(app.screens[id].cost)}")
+    return
+  }
+
+  for _ in 0..3 {
+    before = phone.weight(app)
+    follow_steps(edit phone, app, report, "Then repeat:")
+    growth = phone.weight(app) - before
+    expect growth > 0
+    expect headline == "Unbounded: a loop adds {memory.format(growth)} each time it's repeated."
+  }
+}
+
+test "the printed taps give the printed numbers" {
+  for seed in 0..2000 { check_report(small_app(seed)) }
+}
+
+// Each level has to finish the next one twice before it returns. Home then pushes `prize`.
+fn doubling_app(levels: Int, prize: Str) -> App {
+  var text = "screen Home 1 MB\ntap go -> push A0\non done -> push {prize}\nscreen Big 900 MB\n"
+  for level in 0..levels {
+    text.add("screen A{level} 1 KB\ntap go -> push A{level + 1}\non done -> replace B{level}\n")
+    text.add("screen B{level} 1 KB\ntap go -> push A{level + 1}\non done -> return done\n")
+  }
+
+  description.parse(text + "screen A{levels} 1 KB\ntap end -> return done")
+}
+
+test "taps that are listed in parts still give the printed numbers" {
+  levels = each(0..=9)
+  app = doubling_app(levels, each("Big", "Home"))
+  expect report_on(app).contains("Part 1:") == (levels >= 4)
+  check_report(app)
+}
+
+test "a route with more taps than an Int can count gets a short report" {
+  report = report_on(doubling_app(200, "Big"))
+  expect report.starts_with("Bounded: the stack holds at most 901 MB.")
+  expect report.lines().size < 2000
+}
