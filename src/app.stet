@@ -1,5 +1,6 @@
 // An app's navigation: its screens, and what a tap or a returned result does on each.
 import ./memory { Cost }
+import ./navigation
 
 // A position in `App.screens`.
 pub type ScreenId = Size
@@ -32,4 +33,8 @@ pub fn App.target(self, action: Action) -> ScreenId? {
 }
 
 // The memory that a stack holds, in kilobytes.
-pub fn App.weigh(self, stack: [ScreenId]) -> Int { stack.sum(screen => @screens[screen].cost) }
+pub fn App.weigh(self, stack: [ScreenId]) -> Int {
+  claim result == navigation.weight(self, stack)
+
+  stack.sum(screen => @screens[screen].cost)
+}

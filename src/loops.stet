@@ -1,6 +1,7 @@
 // Finds a loop that grows the stack forever. There's one exactly when a screen that the user can
 // reach pushes a screen that leads back to it, without returning or going home.
 import ./app { App, ScreenId }
+import ./replay
 import ./routes { Route }
 import ./survey { Survey }
 
@@ -26,7 +27,7 @@ pub fn find(app: App, survey: Survey) -> Loop? {
   var repeated: Route = [push]
   repeated.append(onward.to(moves, screen))
 
-  var left_behind = routes.follow(app, moves, screen, repeated)
+  var left_behind = replay.follow(app, moves, screen, repeated)
   _ = left_behind.pop()
   lead_in = survey.from_start.to(moves, screen)
   Loop { lead_in, screen, repeated, left_behind, growth: app.weigh(left_behind) }

@@ -1,6 +1,8 @@
 // Finds the heaviest stack of an app that has no growing loop.
 import ./app { App, ScreenId }
 import ./moves { Move, count_taps }
+import ./navigation { after_taps, weight }
+import ./replay { all_justified, route_taps }
 import ./routes { Route }
 import ./survey { Survey }
 
@@ -41,8 +43,25 @@ fn weight_kept(app: App, move: Move) -> Int {
   if move.action is :push(_) { app.screens[move.screen].cost } else { 0 }
 }
 
-// Of the stacks that are equally heavy, picks the one that's the fewest taps from launch.
+// The peak's taps produce its stack from launch, and that stack weighs what the peak says.
+pub spec fn is_produced(app: App, moves: [Move], peak: Peak) -> Bool {
+  not peak.stack.is_empty()
+    and after_taps(app, [app.start], route_taps(moves, peak.route)) == peak.stack
+    and peak.kilobytes == weight(app, peak.stack)
+}
+
 pub fn find(app: App, survey: Survey, beneath: [Int?]) -> Peak {
+  proved require all_justified(app, survey.summaries.moves)
+  claim is_produced(app, survey.summaries.moves, result)
+
+  route = heaviest_route(app, survey, beneath)
+  stack = replay.follow(app, survey.summaries.moves, app.start, route)
+  proof replay.route_works(app, survey.summaries.moves, app.start, route, [])
+  Peak { kilobytes: app.weigh(stack), stack, route }
+}
+
+// Of the stacks that are equally heavy, picks the one that's the fewest taps from launch.
+fn heaviest_route(app: App, survey: Survey, beneath: [Int?]) -> Route {
   moves = survey.summaries.moves
   totals = List<Int?>.filled_by(beneath.size, id => beneath[id].map(b => b + app.screens[id].cost))
   kilobytes = totals.filter_map(total => total).max() else panic("the first screen is shown")
@@ -63,16 +82,15 @@ pub fn find(app: App, survey: Survey, beneath: [Int?]) -> Peak {
     candidates.push(bottom.route + climbs.to(moves, top))
   }
 
-  route = candidates.min_by(route => count_taps(moves, route))
+  candidates.min_by(route => count_taps(moves, route))
     else panic("the heaviest stack is built on some bottom screen")
-  Peak { kilobytes, stack: routes.follow(app, moves, app.start, route), route }
 }
 
 // Whether a move, made with the most beneath its screen, leaves the most beneath the next one. The
 // heaviest stack is built from these moves alone.
 fn keeps_up(app: App, beneath: [Int?], move: Move) -> Bool {
   (:push(target) | :replace(target)) = move.action else return false
-  beneath[move.screen] is some(weight) and beneath[target] == weight + weight_kept(app, move)
+  beneath[move.screen] is some(most) and beneath[target] == most + weight_kept(app, move)
 }
 
 fn bottoms(app: App, survey: Survey) -> List<Bottom> {

@@ -66,19 +66,3 @@ pub fn Routes.nearest_move(self, moves: [Move], is_wanted: fn(Move) -> Bool) -> 
 fn Routes.arrival(self, screen: ScreenId) -> Arrival {
   @arrivals[screen] else panic("only ask about a screen that's reached")
 }
-
-// The stack that a route builds from a single screen.
-pub fn follow(app: App, moves: [Move], from: ScreenId, route: [MoveId]) -> List<ScreenId> {
-  var stack: List<ScreenId> = [from]
-  for id in route {
-    if moves[id].screen != stack[stack.size - 1] { panic("a move is made on the top screen") }
-    match moves[id].action {
-      :push(screen) => stack.push(screen)
-      :replace(screen) => stack[stack.size - 1] = screen
-      :home => stack = [app.home]
-      :back(_) => panic("a route has no returns")
-    }
-  }
-
-  stack
-}

@@ -1,0 +1,161 @@
+// Replays routes, and is proved to give the stack that their taps give on a real phone. It takes
+// nothing on trust from the searches that found them.
+import ./app { App, ScreenId }
+import ./moves { Move, MoveId }
+import ./navigation { after_taps, handler, perform, tap_action, taps_in_turn }
+
+// The labels of the taps that a move stands for.
+pub spec fn move_taps(moves: [Move], id: Int) -> [Text] {
+  decreases id
+
+  if not 0 <= id < moves.size { return [] }
+  match moves[id].recipe {
+    :tap(label) => [label]
+    :nested(first, second) | :replaced(first, second) => {
+      if first < id and second < id {
+        move_taps(moves, first) + move_taps(moves, second)
+      } else {
+        []
+      }
+    }
+  }
+}
+
+pub spec fn route_taps(moves: [Move], route: [MoveId]) -> [Text] {
+  last = route.last() else return []
+  route_taps(moves, route[..route.size - 1]) + move_taps(moves, last)
+}
+
+// Whether a move follows from the description and the moves before it.
+spec fn is_justified(app: App, moves: [Move], id: Int) -> Bool {
+  if not 0 <= id < moves.size { return false }
+  move = moves[id]
+  match move.recipe {
+    :tap(label) => tap_action(app, move.screen, label) == move.action
+    :nested(first, second) => first < id
+      and second < id
+      and moves[first].screen == move.screen
+      and moves[first].action is :push(opened)
+      and opened == moves[second].screen
+      and moves[second].action is :back(outcome)
+      and handler(app, move.screen, outcome) == move.action
+    :replaced(first, second) => first < id
+      and second < id
+      and moves[first].screen == move.screen
+      and moves[first].action is :replace(opened)
+      and opened == moves[second].screen
+      and moves[second].action is :back(_)
+      and moves[second].action == move.action
+  }
+}
+
+pub spec fn all_justified(app: App, moves: [Move]) -> Bool {
+  every id in 0..moves.size { is_justified(app, moves, id) }
+}
+
+pub fn check_moves(app: App, moves: [Move]) -> Bool {
+  claim if result { all_justified(app, moves) }
+
+  for id in 0..moves.size {
+    invariant every done in 0..id { is_justified(app, moves, done) }
+
+    if not check_move(app, moves, id) { return false }
+  }
+
+  true
+}
+
+fn check_move(app: App, moves: [Move], id: MoveId) -> Bool {
+  claim if result { is_justified(app, moves, id) }
+
+  move = moves[id]
+  screen = app.screens[move.screen]
+  match move.recipe {
+    :tap(label) => screen.taps.get(label) == move.action
+    :nested(first, second) | :replaced(first, second) => {
+      if first >= id or second >= id or moves[first].screen != move.screen { return false }
+      :back(outcome) = moves[second].action else return false
+      opened = moves[second].screen
+      if move.recipe is :nested(_, _) {
+        moves[first].action == :push(opened) and screen.handlers.get(outcome) == move.action
+      } else {
+        moves[first].action == :replace(opened) and moves[second].action == move.action
+      }
+    }
+  }
+}
+
+// The stack that a route builds from a single screen, or an empty one if it isn't a route.
+pub spec fn followed(app: App, moves: [Move], from: Int, route: [MoveId]) -> [Int] {
+  id = route.last() else return [from]
+  stack = followed(app, moves, from, route[..route.size - 1])
+  if id >= moves.size or stack.last() != moves[id].screen or moves[id].action is :back(_) {
+    return []
+  }
+
+  perform(app, stack, moves[id].action)
+}
+
+pub fn follow(app: App, moves: [Move], from: ScreenId, route: [MoveId]) -> List<ScreenId> {
+  claim result == followed(app, moves, from, route) and not result.is_empty()
+
+  var stack: List<ScreenId> = [from]
+  for at, id in route {
+    invariant stack == followed(app, moves, from, route[..at]) and not stack.is_empty()
+
+    if moves[id].screen != stack[stack.size - 1] { panic("a move is made on the top screen") }
+    match moves[id].action {
+      :push(screen) => stack.push(screen)
+      :replace(screen) => stack[stack.size - 1] = screen
+      :home => stack = [app.home]
+      :back(_) => panic("a route has no returns")
+    }
+  }
+
+  stack
+}
+
+pub spec fn avoids_home(moves: [Move], route: [MoveId]) -> Bool {
+  every id in route { id < moves.size and moves[id].action is not :home }
+}
+
+// A route's taps build its stack. Unless it goes home, they do so on top of any other screens.
+pub proof fn route_works(app: App, moves: [Move], from: Int, route: [MoveId], beneath: [Int]) {
+  require all_justified(app, moves), not followed(app, moves, from, route).is_empty()
+  require beneath.is_empty() or avoids_home(moves, route)
+  claim after_taps(app, beneath + [from], route_taps(moves, route))
+    == beneath + followed(app, moves, from, route)
+  decreases route.size
+
+  id = route.last() else return
+  earlier = route[..route.size - 1]
+  stack = followed(app, moves, from, earlier)
+  route_works(app, moves, from, earlier, beneath)
+  prove beneath + stack == beneath + stack[..stack.size - 1] + [moves[id].screen]
+  move_works_on_any_stack(app, moves, id, beneath + stack[..stack.size - 1])
+  taps_in_turn(app, beneath + [from], route_taps(moves, earlier), move_taps(moves, id))
+}
+
+// A move's taps perform its action, whatever is beneath its screen.
+proof fn move_works_on_any_stack(app: App, moves: [Move], id: Int, beneath: [Int]) {
+  require all_justified(app, moves), 0 <= id < moves.size
+  claim after_taps(app, beneath + [moves[id].screen], move_taps(moves, id))
+    == perform(app, beneath + [moves[id].screen], moves[id].action)
+  decreases id
+
+  stack = beneath + [moves[id].screen]
+  prove is_justified(app, moves, id)
+  match moves[id].recipe {
+    :tap(_) => {}
+    :nested(first, second) => {
+      move_works_on_any_stack(app, moves, first, beneath)
+      move_works_on_any_stack(app, moves, second, stack)
+      taps_in_turn(app, stack, move_taps(moves, first), move_taps(moves, second))
+    }
+    :replaced(first, second) => {
+      move_works_on_any_stack(app, moves, first, beneath)
+      move_works_on_any_stack(app, moves, second, beneath)
+      taps_in_turn(app, stack, move_taps(moves, first), move_taps(moves, second))
+    }
+  }
+}

@@ -1,0 +1,31 @@
+import ./description
+import ./summaries { summarize }
+
+const text = """
+  screen A 1 KB
+    tap open -> push B
+    on done -> home
+  screen B 1 KB
+    tap next -> replace C
+  screen C 1 KB
+    tap finish -> return done
+  """
+
+test "the check accepts real moves, and rejects one with the wrong action or screen" {
+  app = description.parse(text)
+  var moves = summarize(app).moves
+  expect moves.size == 5 and check_moves(app, moves)
+
+  edit move = moves[each(0..5)]
+  if each(true, false) { move.action = :push(0) } else { move.screen = (move.screen + 1) % 3 }
+  expect not check_moves(app, moves)
+}
+
+test "the check rejects a move that's built from itself" {
+  app = description.parse("screen A 1 KB\ntap stay -> replace A")
+  moves = [
+    Move { screen: 0, action: :replace(0), recipe: :tap("stay"), tap_count: 1 },
+    Move { screen: 0, action: :back(""), recipe: :replaced(0, 1), tap_count: 2 },
+  ]
+  expect check_moves(app, moves[..1]) and not check_moves(app, moves)
+}
