@@ -14,6 +14,10 @@ pub fn analyze(app: App) -> Analysis {
     peaks.is_produced(app, result.survey.summaries.moves, peak)
   }
 
+  claim if result.verdict is :unbounded(found) {
+    loops.grows_forever(app, result.survey.summaries.moves, found)
+  }
+
   survey = Survey(app)
   if not replay.check_moves(app, survey.summaries.moves) { panic("every move can be made") }
   if loops.find(app, survey) is some(found) {
