@@ -1,5 +1,6 @@
 // Decides whether an app's stack is bounded.
 import ./app { App }
+import ./ceiling { Evidence }
 import ./loops { Loop }
 import ./peaks { Peak }
 import ./replay
@@ -12,6 +13,7 @@ pub data Analysis { survey: Survey, verdict: Verdict }
 pub fn analyze(app: App) -> Analysis {
   claim if result.verdict is :bounded(peak) {
     peaks.is_produced(app, result.survey.summaries.moves, peak)
+      and ceiling.is_never_exceeded(app, peak.kilobytes)
   }
 
   claim if result.verdict is :unbounded(found) {
@@ -24,6 +26,9 @@ pub fn analyze(app: App) -> Analysis {
     return Analysis { survey, verdict: :unbounded(found) }
   }
 
-  peak = peaks.find(app, survey, peaks.most_beneath(app, survey))
+  beneath = peaks.most_beneath(app, survey)
+  peak = peaks.find(app, survey, beneath)
+  evidence = Evidence { summaries: survey.summaries.by_screen, beneath }
+  if not ceiling.check(app, evidence, peak.kilobytes) { panic("no stack is heavier than the peak") }
   Analysis { survey, verdict: :bounded(peak) }
 }

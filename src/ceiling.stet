@@ -1,0 +1,67 @@
+// Checks that no taps can make a stack heavier than a limit. The summaries and the most that can be
+// beneath each screen serve as evidence: if no single action leads outside them, no taps do.
+import ./app { Action, App, Result, ScreenId }
+import ./navigation { after_taps, cost, handler, perform, tap_action, weight }
+import ./summaries { Summary }
+
+part proofs/ceiling
+
+pub data Evidence { summaries: [Summary], beneath: [Int?] }
+
+pub spec fn is_never_exceeded(app: App, limit: Int) -> Bool {
+  every labels: List<Text> { weight(app, after_taps(app, [app.start], labels)) <= limit }
+}
+
+pub fn check(app: App, evidence: Evidence, limit: Int) -> Bool {
+  claim if result { is_never_exceeded(app, limit) }
+
+  count = app.screens.size
+  if evidence.summaries.size != count or evidence.beneath.size != count { return false }
+  if limit < 0 or not evidence.allows(app.start, 0) { return false }
+  for screen in 0..count {
+    invariant every done in 0..screen { covers_screen(app, evidence, limit, done) }
+
+    if not check_screen(app, evidence, limit, screen) { return false }
+  }
+
+  prove every labels: List<Text> { weight(app, after_taps(app, [app.start], labels)) <= limit } by {
+    taps_stay_covered(app, evidence, limit, labels)
+  }
+
+  true
+}
+
+fn check_screen(app: App, evidence: Evidence, limit: Int, screen: ScreenId) -> Bool {
+  require screen < app.screens.size, screen < evidence.summaries.size
+  claim if result { covers_screen(app, evidence, limit, screen) }
+
+  most = evidence.beneath[screen] else return true
+  summary = evidence.summaries[screen]
+  most + app.screens[screen].cost <= limit
+    and app.screens[screen].taps.all((_, action) => summary.can(action))
+    and summary.onward.all((action, _) => check_action(app, evidence, screen, most, action))
+}
+
+fn check_action(app: App, evidence: Evidence, screen: ScreenId, most: Int, action: Action) -> Bool {
+  claim if result { covers_action(app, evidence, screen, most, action) }
+
+  summary = evidence.summaries[screen]
+  match action {
+    :push(target) => evidence.allows(target, most + app.screens[screen].cost)
+      and evidence.summaries[target].returns.all((outcome, _) => {
+        reaction = app.screens[screen].handlers.get(outcome) else return true
+        summary.can(reaction)
+      })
+    :replace(target) => evidence.allows(target, most)
+      and evidence.summaries[target].returns.all((outcome, _) => summary.returns.has(outcome))
+    :home => evidence.allows(app.home, 0)
+    :back(_) => true
+  }
+}
+
+// Whether the evidence allows for a screen being shown with this much beneath it.
+fn Evidence.allows(self, screen: ScreenId, kilobytes: Int) -> Bool {
+  claim result == is_allowed(self, screen, kilobytes)
+
+  @beneath.get(screen) is some(some(most)) and kilobytes <= most
+}

@@ -1,0 +1,122 @@
+// Why the check is enough: the first stack is covered by the evidence, every action takes a covered
+// stack to a covered one, and a covered stack is within the limit.
+part of ceiling
+
+spec fn is_allowed(evidence: Evidence, screen: Int, kilobytes: Int) -> Bool {
+  0 <= screen < evidence.beneath.size
+    and evidence.beneath[screen] is some(most)
+    and kilobytes <= most
+}
+
+spec fn is_listed(evidence: Evidence, screen: Int, action: Action) -> Bool {
+  if not 0 <= screen < evidence.summaries.size { return false }
+  summary = evidence.summaries[screen]
+  if action is :back(outcome) { summary.returns.has(outcome) } else { summary.onward.has(action) }
+}
+
+// Whatever `above` may return, the reaction of `screen` is listed.
+spec fn expects(app: App, evidence: Evidence, screen: Int, above: Int) -> Bool {
+  0 <= above < evidence.summaries.size and every outcome, _ in evidence.summaries[above].returns {
+    if handler(app, screen, outcome) is some(reaction) { is_listed(evidence, screen, reaction) }
+  }
+}
+
+// Whatever `replacement` may return is listed for `screen` too.
+spec fn inherits(evidence: Evidence, screen: Int, replacement: Int) -> Bool {
+  0 <= screen < evidence.summaries.size
+    and 0 <= replacement < evidence.summaries.size
+    and every outcome, _ in evidence.summaries[replacement].returns {
+      evidence.summaries[screen].returns.has(outcome)
+    }
+}
+
+spec fn covers_action(
+  app: App,
+  evidence: Evidence,
+  screen: Int,
+  most: Int,
+  action: Action,
+) -> Bool {
+  match action {
+    :push(target) => is_allowed(evidence, target, most + cost(app, screen))
+      and expects(app, evidence, screen, target)
+    :replace(target) => is_allowed(evidence, target, most) and inherits(evidence, screen, target)
+    :home => is_allowed(evidence, app.home, 0)
+    :back(_) => true
+  }
+}
+
+spec fn covers_screen(app: App, evidence: Evidence, limit: Int, screen: Int) -> Bool {
+  if not 0 <= screen < min(app.screens.size, min(evidence.summaries.size, evidence.beneath.size)) {
+    return false
+  }
+
+  most = evidence.beneath[screen] else return true
+  most + cost(app, screen) <= limit
+    and (every _, action in app.screens[screen].taps { is_listed(evidence, screen, action) })
+    and every action, _ in evidence.summaries[screen].onward {
+      covers_action(app, evidence, screen, most, action)
+    }
+}
+
+spec fn covers_app(app: App, evidence: Evidence, limit: Int) -> Bool {
+  every screen in 0..evidence.beneath.size { covers_screen(app, evidence, limit, screen) }
+}
+
+spec fn covers_stack(app: App, evidence: Evidence, stack: [Int]) -> Bool {
+  top = stack.last() else return true
+  rest = stack[..stack.size - 1]
+  covers_stack(app, evidence, rest)
+    and is_allowed(evidence, top, weight(app, rest))
+    and (rest.is_empty() or expects(app, evidence, rest[rest.size - 1], top))
+}
+
+proof fn action_stays_covered(
+  app: App,
+  evidence: Evidence,
+  limit: Int,
+  stack: [Int],
+  action: Action,
+) {
+  require covers_app(app, evidence, limit), covers_stack(app, evidence, stack)
+  require not stack.is_empty(), is_listed(evidence, stack[stack.size - 1], action)
+  claim covers_stack(app, evidence, perform(app, stack, action))
+  decreases stack.size
+
+  top = stack[stack.size - 1]
+  rest = stack[..stack.size - 1]
+  prove is_allowed(evidence, top, weight(app, rest))
+  prove covers_screen(app, evidence, limit, top)
+  most = evidence.beneath[top] else return
+  prove covers_action(app, evidence, top, most, action)
+  prove weight(app, stack) == weight(app, rest) + cost(app, top)
+  if action is :back(outcome) {
+    revealed = rest.last() else return
+    reaction = handler(app, revealed, outcome) else return
+    action_stays_covered(app, evidence, limit, rest, reaction)
+  }
+}
+
+proof fn taps_stay_covered(app: App, evidence: Evidence, limit: Int, labels: [Text]) {
+  require covers_app(app, evidence, limit), is_allowed(evidence, app.start, 0), limit >= 0
+  claim covers_stack(app, evidence, after_taps(app, [app.start], labels))
+  claim weight(app, after_taps(app, [app.start], labels)) <= limit
+  decreases labels.size
+
+  if labels.last() is some(label) {
+    earlier = labels[..labels.size - 1]
+    taps_stay_covered(app, evidence, limit, earlier)
+    before = after_taps(app, [app.start], earlier)
+    if before.last() is some(top) and tap_action(app, top, label) is some(action) {
+      prove covers_screen(app, evidence, limit, top)
+      action_stays_covered(app, evidence, limit, before, action)
+    }
+  }
+
+  stack = after_taps(app, [app.start], labels)
+  prove covers_stack(app, evidence, stack)
+  if stack.last() is some(top) {
+    prove covers_screen(app, evidence, limit, top)
+    prove weight(app, stack) == weight(app, stack[..stack.size - 1]) + cost(app, top)
+  }
+}
