@@ -1,9 +1,9 @@
 // Finds a loop that grows the stack forever. There's one exactly when a screen that the user can
 // reach pushes a screen that leads back to it, without returning or going home.
 import ./app { App, ScreenId }
-import ./moves { Move }
+import ./moves { Move, route_taps }
 import ./navigation { after_taps, weight }
-import ./replay { all_justified, avoids_home, followed, route_taps }
+import ./replay { all_justified, avoids_home, followed }
 import ./routes { Route }
 import ./survey { Survey }
 

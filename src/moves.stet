@@ -14,6 +14,28 @@ pub type Recipe =
 
 pub data Move { screen: ScreenId, action: Action, recipe: Recipe, tap_count: Int }
 
+// The labels of the taps that a move stands for.
+pub spec fn move_taps(moves: [Move], id: Int) -> [Text] {
+  decreases id
+
+  if not 0 <= id < moves.size { return [] }
+  match moves[id].recipe {
+    :tap(label) => [label]
+    :nested(first, second) | :replaced(first, second) => {
+      if first < id and second < id {
+        move_taps(moves, first) + move_taps(moves, second)
+      } else {
+        []
+      }
+    }
+  }
+}
+
+pub spec fn route_taps(moves: [Move], route: [MoveId]) -> [Text] {
+  last = route.last() else return []
+  route_taps(moves, route[..route.size - 1]) + move_taps(moves, last)
+}
+
 // Nesting can double the taps at every level, so a count can outgrow an Int. Counts only rank
 // routes by length, and routes that long may as well tie.
 pub fn add_counts(first: Int, second: Int) -> Int { first.saturating_add(second) }
@@ -27,16 +49,42 @@ pub fn count_taps(moves: [Move], route: [MoveId]) -> Int {
 // Splits the moves of a route into the moves that they're built from, down to single taps, except
 // that those in `parts` are kept whole.
 pub fn split(moves: [Move], route: [MoveId], parts: Map<MoveId, Int>) -> List<MoveId> {
-  var done = List<MoveId>(), pending = route.reversed()
-  while pending.pop() is some(id) {
-    match moves[id].recipe {
-      :nested(first, second) | :replaced(first, second) if not parts.has(id) => {
-        pending.push(second)
-        pending.push(first)
+  claim route_taps(moves, result) == route_taps(moves, route)
+  claim every id in result {
+    id < moves.size and (moves[id].recipe is :tap(_) or parts.has(id))
+  }
+
+  var done = List<MoveId>()
+  for at, whole in route {
+    invariant route_taps(moves, done) == route_taps(moves, route[..at])
+    invariant every id in done {
+      id < moves.size and (moves[id].recipe is :tap(_) or parts.has(id))
+    }
+
+    var pending: List<MoveId> = [whole]  // not recursion, as moves nest as deeply as flows do
+    while pending.pop() is some(id) {
+      invariant route_taps(moves, done) + pending_taps(moves, pending)
+        == route_taps(moves, route[..at]) + move_taps(moves, whole)
+      invariant every kept in done {
+        kept < moves.size and (moves[kept].recipe is :tap(_) or parts.has(kept))
       }
-      else => done.push(id)
+
+      match moves[id].recipe {
+        :nested(first, second) | :replaced(first, second) if not parts.has(id) => {
+          if first >= id or second >= id { panic("a move is built from earlier ones") }
+          pending.push(second)
+          pending.push(first)
+        }
+        else => done.push(id)
+      }
     }
   }
 
   done
+}
+
+// The taps of moves that are waiting on a stack, so the last comes first.
+spec fn pending_taps(moves: [Move], pending: [MoveId]) -> [Text] {
+  last = pending.last() else return []
+  move_taps(moves, last) + pending_taps(moves, pending[..pending.size - 1])
 }

@@ -1,8 +1,8 @@
 // Finds the heaviest stack of an app that has no growing loop.
 import ./app { App, ScreenId }
-import ./moves { Move, count_taps }
+import ./moves { Move, count_taps, route_taps }
 import ./navigation { after_taps, weight }
-import ./replay { all_justified, route_taps }
+import ./replay { all_justified }
 import ./routes { Route }
 import ./survey { Survey }
 

@@ -1,30 +1,8 @@
 // Replays routes, and is proved to give the stack that their taps give on a real phone. It takes
 // nothing on trust from the searches that found them.
 import ./app { App, ScreenId }
-import ./moves { Move, MoveId }
+import ./moves { Move, MoveId, move_taps, route_taps }
 import ./navigation { after_taps, handler, perform, tap_action, taps_in_turn }
-
-// The labels of the taps that a move stands for.
-pub spec fn move_taps(moves: [Move], id: Int) -> [Text] {
-  decreases id
-
-  if not 0 <= id < moves.size { return [] }
-  match moves[id].recipe {
-    :tap(label) => [label]
-    :nested(first, second) | :replaced(first, second) => {
-      if first < id and second < id {
-        move_taps(moves, first) + move_taps(moves, second)
-      } else {
-        []
-      }
-    }
-  }
-}
-
-pub spec fn route_taps(moves: [Move], route: [MoveId]) -> [Text] {
-  last = route.last() else return []
-  route_taps(moves, route[..route.size - 1]) + move_taps(moves, last)
-}
 
 // Whether a move follows from the description and the moves before it.
 spec fn is_justified(app: App, moves: [Move], id: Int) -> Bool {
