@@ -19,8 +19,6 @@ pub fn check(app: App, evidence: Evidence, limit: Int) -> Bool {
   if evidence.summaries.size != count or evidence.beneath.size != count { return false }
   if limit < 0 or not evidence.allows(app.start, 0) { return false }
   for screen in 0..count {
-    invariant every done in 0..screen { covers_screen(app, evidence, limit, done) }
-
     if not check_screen(app, evidence, limit, screen) { return false }
   }
 

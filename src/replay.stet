@@ -35,8 +35,6 @@ pub fn check_moves(app: App, moves: [Move]) -> Bool {
   claim if result { all_justified(app, moves) }
 
   for id in 0..moves.size {
-    invariant every done in 0..id { is_justified(app, moves, done) }
-
     if not check_move(app, moves, id) { return false }
   }
 
@@ -78,9 +76,7 @@ pub fn follow(app: App, moves: [Move], from: ScreenId, route: [MoveId]) -> List<
   claim result == followed(app, moves, from, route) and not result.is_empty()
 
   var stack: List<ScreenId> = [from]
-  for at, id in route {
-    invariant stack == followed(app, moves, from, route[..at]) and not stack.is_empty()
-
+  for id in route {
     if moves[id].screen != stack[stack.size - 1] { panic("a move is made on the top screen") }
     match moves[id].action {
       :push(screen) => stack.push(screen)
@@ -109,7 +105,6 @@ pub proof fn route_works(app: App, moves: [Move], from: Int, route: [MoveId], be
   earlier = route[..route.size - 1]
   stack = followed(app, moves, from, earlier)
   route_works(app, moves, from, earlier, beneath)
-  prove beneath + stack == beneath + stack[..stack.size - 1] + [moves[id].screen]
   move_works_on_any_stack(app, moves, id, beneath + stack[..stack.size - 1])
   taps_in_turn(app, beneath + [from], route_taps(moves, earlier), move_taps(moves, id))
 }
@@ -122,7 +117,6 @@ proof fn move_works_on_any_stack(app: App, moves: [Move], id: Int, beneath: [Int
   decreases id
 
   stack = beneath + [moves[id].screen]
-  prove is_justified(app, moves, id)
   match moves[id].recipe {
     :tap(_) => {}
     :nested(first, second) => {

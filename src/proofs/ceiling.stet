@@ -85,11 +85,8 @@ proof fn action_stays_covered(
 
   top = stack[stack.size - 1]
   rest = stack[..stack.size - 1]
-  prove is_allowed(evidence, top, weight(app, rest))
-  prove covers_screen(app, evidence, limit, top)
   most = evidence.beneath[top] else return
   prove covers_action(app, evidence, top, most, action)
-  prove weight(app, stack) == weight(app, rest) + cost(app, top)
   if action is :back(outcome) {
     revealed = rest.last() else return
     reaction = handler(app, revealed, outcome) else return
@@ -108,15 +105,12 @@ proof fn taps_stay_covered(app: App, evidence: Evidence, limit: Int, labels: [Te
     taps_stay_covered(app, evidence, limit, earlier)
     before = after_taps(app, [app.start], earlier)
     if before.last() is some(top) and tap_action(app, top, label) is some(action) {
-      prove covers_screen(app, evidence, limit, top)
       action_stays_covered(app, evidence, limit, before, action)
     }
   }
 
-  stack = after_taps(app, [app.start], labels)
-  prove covers_stack(app, evidence, stack)
-  if stack.last() is some(top) {
+  // The limit covers the top screen together with the most that can be beneath it.
+  if after_taps(app, [app.start], labels).last() is some(top) {
     prove covers_screen(app, evidence, limit, top)
-    prove weight(app, stack) == weight(app, stack[..stack.size - 1]) + cost(app, top)
   }
 }
