@@ -1,0 +1,56 @@
+#!/bin/sh
+# Runs the built program on apps far larger than a real one, whose stacks could never be listed.
+set -e
+
+# Usage: check EXIT_CODE HEADLINE, with the description on standard input.
+check() {
+  code=0
+  "$PROGRAM" > report.txt || code=$?
+  headline=$(head -n 1 report.txt)
+  if [ "$code" != "$1" ] || [ "$headline" != "$2" ]; then
+    echo "expected $1 and \"$2\", but got $code and \"$headline\"" >&2
+    exit 1
+  fi
+}
+
+# 100,000 nested screens, which all have to return before Home pushes the screen that's named.
+nested() {
+  awk -v prize="$1" 'BEGIN {
+    print "screen Home 1 MB\ntap go -> push S1\non done -> push " prize "\nscreen Big 500 MB"
+    for (i = 1; i < 100000; i++)
+      print "screen S" i " 1 KB\ntap go -> push S" i + 1 "\non done -> return done"
+    print "screen S100000 1 KB\ntap end -> return done"
+  }'
+}
+nested Big | check 0 "Bounded: the stack holds at most 501 MB."
+[ "$(grep -c ', tap ' report.txt)" = 100001 ]  # a push for each screen, and one return
+nested Home | check 1 "Unbounded: a loop adds 1 MB each time it's repeated."
+
+# 2^50,000 stacks, with each screen at the highest cost that's allowed.
+awk 'BEGIN {
+  for (i = 1; i <= 50000; i++)
+    for (side = 0; side < 2; side++) {
+      print "screen S" i "_" side " 1000000 MB"
+      if (i < 50000) print "tap left -> push S" i + 1 "_0\ntap right -> push S" i + 1 "_1"
+    }
+}' | check 0 "Bounded: the stack holds at most 50000000000 MB."
+
+# The only way to the peak takes over 2^50,000 taps.
+awk 'BEGIN {
+  print "screen Home 1 MB\ntap go -> push A0\non done -> push Big\nscreen Big 500 MB"
+  for (i = 0; i < 50000; i++) {
+    print "screen A" i " 1 KB\ntap go -> push A" i + 1 "\non done -> replace B" i
+    print "screen B" i " 1 KB\ntap go -> push A" i + 1 "\non done -> return done"
+  }
+  print "screen A50000 1 KB\ntap end -> return done"
+}' | check 0 "Bounded: the stack holds at most 501 MB."
+[ "$(wc -l < report.txt)" -lt 500000 ]
+
+# A menu and 50,000 tabs replace one another, so each of them can return all of 10 results.
+awk 'BEGIN {
+  print "screen Home 1 MB\ntap open -> push Menu\non r7 -> push Big\nscreen Big 500 MB"
+  print "screen Menu 1 MB"
+  for (i = 0; i < 50000; i++) print "tap t" i " -> replace T" i
+  for (i = 0; i < 50000; i++)
+    print "screen T" i " 2 MB\ntap menu -> replace Menu\ntap pick -> return r" i % 10
+}' | check 0 "Bounded: the stack holds at most 501 MB."
