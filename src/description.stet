@@ -42,7 +42,9 @@ type Draft {
 }
 
 pub fn parse(text: Str) -> App {
-  statements = split_statements(text)
+  // A lone CR has to end a line too, or a comment could swallow the statements after it.
+  plain = text.trim_prefix("\u{feff}").replace("\r\n", "\n").replace("\r", "\n")
+  statements = split_statements(plain)
   var draft = Draft { ids: number_screens(statements) }
   for statement in statements {
     draft.add(statement) catch problem { fail Mistake { line: statement.line, problem } }
@@ -55,7 +57,7 @@ pub fn parse(text: Str) -> App {
 
 fn split_statements(text: Str) -> List<Statement> {
   var statements = List<Statement>()
-  for index, line in text.trim_prefix("\u{feff}").lines() {
+  for index, line in text.lines() {
     (code, _) = line.cut('#')
     (keyword, rest) = split_first_word(code)
     if not keyword.is_empty() {

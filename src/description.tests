@@ -42,8 +42,8 @@ test "the app starts at home, which is the first screen unless it's named" {
   expect parse("{screens}home B\nstart A") is App { start: 0, home: 1, .. }
 }
 
-test "tabs, Windows line ends and a byte-order mark change nothing" {
-  expect parse("\u{feff}" + payments.replace("\n", "\r\n")) == parse(payments)
+test "tabs, other line ends and a byte-order mark change nothing" {
+  expect parse("\u{feff}" + payments.replace("\n", each("\r\n", "\r"))) == parse(payments)
   expect parse("screen\tA\t1\tMB\n\ttap\tx\t->\tpush\tA") == parse("screen A 1 MB\ntap x -> push A")
 }
 
@@ -55,6 +55,7 @@ fn mistake(text: Str) -> Text {
 test "a mistake in a screen is refused with its line" {
   expect mistake("# nothing") == "1: there are no screens"
   expect mistake("\nscren A") == `2: expected screen, tap, on, start or home, but found "scren"`
+  expect parse("screen A 1 MB\r\n\r\noops") fails Mistake { line: 3, .. }
   expect mistake("screen") == `1: expected a name of one word, but found ""`
   expect parse(each("screen A", "screen A 0 MB", "screen A B 1 MB")) fails Mistake {
     line: 1,
