@@ -17,3 +17,14 @@
 4. Returning always reveals the screen directly beneath.
 5. Every valid description gets an answer, without listing every possible stack.
 6. A description with a mistake in it is refused, with the line, and never analyzed in part.
+
+## Other rules
+- A cost is a whole number of kilobytes, from 1 KB to 1,000,000 MB. Any other is refused, not rounded.
+- Names, labels and results are case-sensitive. A label can't contain `#` or `->`.
+- A screen, a `start` or a `home` can't be given twice, nor a label or a result twice on one screen.
+- Only the first mistake in a description is reported.
+- A result that the screen beneath has no `on` for is dropped. No `on` reacts to a plain `return`.
+- Going home always leaves a fresh home screen, even if there was none on the stack.
+- Of several growing loops, one is reported: the one whose push is the fewest taps from launch.
+- Routes of 2^63 - 1 taps or more count as equally long, so the one listed may not be the shortest.
+- Control characters in names and labels are printed as U+FFFD in a report.

@@ -1,3 +1,101 @@
 # screenstack
 
-Finds the heaviest back stack that an app's navigation can build, or a loop that grows it forever.
+Finds the heaviest back stack that an app's navigation can build, with the fewest taps that lead
+there, or a loop of taps that grows the stack forever. It summarizes how each nested flow can return,
+so it never lists stacks. An app of 100,000 screens takes about a second.
+
+    stet build
+    tmp/main examples/payments.nav
+
+With no file, or with `-`, it reads standard input. It exits with 0 if the stack is bounded, with 1
+if it isn't, and with 2 for a mistake in the description or any other trouble.
+
+## Describing an app
+This is examples/pay-again.nav:
+
+    # A receipt that opens a new payment on top of itself.
+    screen Home 14 MB
+      tap Send money -> push Amount
+
+    screen Amount 6 MB
+      tap Pay -> push Pin
+      on ok -> replace Receipt
+
+    screen Pin 800 KB
+      tap Enter -> return ok
+
+    screen Receipt 9.5 MB
+      tap Pay again -> push Amount
+      tap Done -> home
+
+| Line | Meaning |
+|-|-|
+| `screen NAME COST` | A screen and the memory that it holds, in `KB` or `MB`. 1 MB is 1,000 KB. |
+| `tap LABEL -> ACTION` | Something that the user can do on the screen last named. |
+| `on RESULT -> ACTION` | What that screen does at once when the one above it returns RESULT. |
+| `home NAME` | The home screen. By default it's the first. |
+| `start NAME` | The screen at launch. By default it's home. |
+
+| Action | What it does |
+|-|-|
+| `push NAME` | Opens a screen on top of this one. |
+| `replace NAME` | Swaps this screen for another. |
+| `return`, `return RESULT` | Removes this screen, and reveals the one beneath, which gets the result. |
+| `home` | Clears the stack, and leaves only the home screen. |
+
+Names and results are one word, and a label may have spaces. `#` starts a comment, and indenting is
+optional. Give a button that can go two ways a tap for each, such as `Pay (approved)` and
+`Pay (declined)`. A plain Back button can be left out, since it only leads to an earlier stack.
+
+## The report
+`tmp/main examples/pay-again.nav` prints:
+
+    Unbounded: a loop adds 9.5 MB each time it's repeated.
+
+    Taps from launch:
+      1. On Home, tap Send money
+      2. On Amount, tap Pay
+      3. On Pin, tap Enter
+
+    Then repeat:
+      1. On Receipt, tap Pay again
+      2. On Amount, tap Pay
+      3. On Pin, tap Enter
+
+    Left beneath Receipt each time:
+      Receipt  9.5 MB
+
+    How each nested flow can return:
+      Amount never returns
+      Pin returns ok
+
+With `tap Pay again -> replace Amount` it's bounded, and the report gives the heaviest stack instead.
+Screens that are never shown and results that never arrive are listed under "Not counted". Look there
+for a misspelled result, which can make the peak too low.
+
+Nested flows can need more taps than could ever be printed. So a stretch of over 20 taps that's needed
+more than once is listed once, as "Part 1", and a step then says "do part 1".
+
+Time and memory grow with the number of actions times the number of results that a flow can return.
+A thousand screens that can each return a thousand results take about a second and 250 MB.
+
+## What's proved
+src/navigation.stet defines what taps do to a real stack, and the proofs are about that definition.
+In it, returning is proved to reveal the screen directly beneath.
+
+The searches aren't proved. Instead their answer is **checked on every run**, and the program stops
+with a panic if a check fails. It's proved that an answer which passes has these properties:
+- The peak's taps can all be made from launch, and they produce the peak's stack, whose screens'
+  costs add up to the peak.
+- No taps, however many, make a heavier stack.
+- A loop can be reached from launch and repeated any number of times. Each repetition leaves the same
+  screens behind, and adds the same amount of memory, which is more than none.
+
+Splitting a route into single taps and parts is proved to keep the same taps in the same order.
+
+## What's only tested
+- That every app gets an answer, that the taps to the peak are the fewest, and that each flow's list
+  of returns is exact. These are compared with a model phone that lists stacks, on thousands of small
+  apps, and test/large.sh runs very large ones.
+- Reading the description, and refusing its mistakes.
+- The report's text. Tests read the printed taps back, and make them on the model phone.
