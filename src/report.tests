@@ -15,9 +15,10 @@ fn lines_under(report: Str, title: Str) -> List<Str> {
 }
 
 fn follow_steps(edit phone: Phone, app: App, report: Str, title: Str) {
-  for line in lines_under(report, title) {
+  for index, line in lines_under(report, title) {
     if line == "(none)" { continue }
     words = line.words().list()
+    expect words[..2] == ["{index + 1}.", "On"]
     expect words[2] == "{app.screens[phone.stack[phone.stack.size - 1]].name},"
     match words[3..] {
       ["tap", label] => phone.tap(app, label)
@@ -25,6 +26,12 @@ fn follow_steps(edit phone: Phone, app: App, report: Str, title: Str) {
       else => panic("that isn't a step")
     }
   }
+}
+
+// Expects the table below a title to list just these screens, in order and with their costs.
+fn check_table(app: App, report: Str, title: Str, stack: [Int]) {
+  expect lines_under(report, title).map(row => row.words().list().join(" "))
+    == stack.map(id => "{app.screens[id].name} {memory.format(app.screens[id].cost)}")
 }
 
 fn check_report(app: App) {
@@ -35,23 +42,48 @@ fn check_report(app: App) {
 
   if headline.starts_with("Bounded") {
     expect headline == "Bounded: the stack holds at most {memory.format(phone.weight(app))}."
-    expect lines_under(report, "Heaviest stack, bottom first:")
-        .map(row => row.words().list().join(" "))
-      == phone.stack.map(id => "{app.screens[id].name} {memory.format(app.screens[id].cost)}")
+    check_table(app, report, "Heaviest stack, bottom first:", phone.stack)
     return
   }
 
   for _ in 0..3 {
-    before = phone.weight(app)
+    before = copy phone
     follow_steps(edit phone, app, report, "Then repeat:")
-    growth = phone.weight(app) - before
+    growth = phone.weight(app) - before.weight(app)
     expect growth > 0
     expect headline == "Unbounded: a loop adds {memory.format(growth)} each time it's repeated."
+
+    // The same screen is on top again, and the table has all that's new beneath it.
+    depth = before.stack.size - 1
+    top = before.stack[depth]
+    added = phone.stack[depth..phone.stack.size - 1]
+    expect phone.stack == before.stack[..depth] + added + [top]
+    check_table(app, report, "Left beneath {app.screens[top].name} each time:", added)
   }
 }
 
 test "the printed taps give the printed numbers" {
   for seed in 0..2000 { check_report(small_app(seed)) }
+}
+
+test "a loop lists every screen that it leaves behind, and none that it replaces" {
+  app = description.parse("""
+    screen Home 1 MB
+      tap people -> push Payee
+    screen Payee 20 MB
+      tap choose -> push Amount
+    screen Amount 300 MB
+      tap next -> replace Confirm
+    screen Confirm 4.5 MB
+      tap pay -> push Receipt
+    screen Receipt 50 MB
+      tap again -> push Payee
+    """)
+  report = report_on(app)
+  expect report.starts_with("Unbounded: a loop adds 74.5 MB each time it's repeated.")
+  expect lines_under(report, "Left beneath Payee each time:")
+    == ["Payee     20 MB", "Confirm  4.5 MB", "Receipt   50 MB"]
+  check_report(app)
 }
 
 // Each level has to finish the next one twice before it returns. Home then pushes `prize`.
