@@ -6,21 +6,29 @@ import ./app { Action, App, Screen }
 // `result` is what the bottom screen returned, once the stack is empty.
 pub data Phone { stack: List<Int>, result: Text? = none, went_home: Bool = false }
 
-pub fn Phone.tap(edit self, app: App, label: Str) {
+// What can happen during a tap.
+pub type Event = pushed(from: Int, target: Int) | received(screen: Int, result: Text)
+
+pub fn Phone.tap(edit self, app: App, label: Str) -> List<Event> {
+  var events = List<Event>()
   top = @stack.last() else panic("the app has closed")
   var action = app.screens[top].taps.get(label) else panic("the screen has no such tap")
   while action is :back(result) {
     _ = @stack.pop()
     revealed = @stack.last() else {
       @result = result
-      return
+      return events
     }
 
-    action = app.screens[revealed].handlers.get(result) else return
+    events.push(:received(revealed, result))
+    action = app.screens[revealed].handlers.get(result) else return events
   }
 
   match action {
-    :push(screen) => @stack.push(screen)
+    :push(screen) => {
+      events.push(:pushed(@stack[@stack.size - 1], screen))
+      @stack.push(screen)
+    }
     :replace(screen) => @stack[@stack.size - 1] = screen
     :home => {
       @stack = [app.home]
@@ -28,10 +36,12 @@ pub fn Phone.tap(edit self, app: App, label: Str) {
     }
     :back(_) => panic("the loop took every return")
   }
+
+  events
 }
 
 pub fn Phone.tap_all(edit self, app: App, labels: [Text]) {
-  for label in labels { @tap(app, label) }
+  for label in labels { _ = @tap(app, label) }
 }
 
 pub fn Phone.weight(self, app: App) -> Int { @stack.sum(screen => app.screens[screen].cost) }
@@ -46,7 +56,7 @@ pub fn explore(app: App, start: Int, max_depth: Int) -> Map<Phone, Int> {
     top = phone.stack.last() else continue
     for label, _ in app.screens[top].taps {
       var next = copy phone
-      next.tap(app, label)
+      _ = next.tap(app, label)
       if next.stack.size > max_depth or taps_to.has(next) { continue }
       taps_to[next] = taps_to[phone] + 1
       order.push(next)
@@ -55,6 +65,28 @@ pub fn explore(app: App, start: Int, max_depth: Int) -> Map<Phone, Int> {
 
   taps_to
 }
+
+// All that can happen on one more tap in the explored states, and the fewest taps to make it
+// happen.
+pub fn events_from(app: App, explored: Map<Phone, Int>) -> Map<Event, Int> {
+  var taps_to = Map<Event, Int>()
+  for phone, tap_count in explored {
+    top = phone.stack.last() else continue
+    for label, _ in app.screens[top].taps {
+      var next = copy phone
+      for event in next.tap(app, label) {
+        if taps_to.get(event) is some(fewest) and fewest <= tap_count + 1 { continue }
+        taps_to[event] = tap_count + 1
+      }
+    }
+  }
+
+  taps_to
+}
+
+// Exploring this deep finds all that the tests' small apps can do. It's more than their screens,
+// since a flow that opens itself may return some result only by passing it down several copies.
+pub const ample_depth = 9
 
 // An app of up to five screens. Most pushes lead to a later screen, or nearly every app would loop.
 pub fn small_app(seed: Int) -> App {

@@ -1,27 +1,29 @@
 // These tests read a report as a developer would, and make its taps on the model phone.
 import ./description
-import ./phone { Phone, small_app }
+import ./phone { Phone, ample_depth, events_from, explore, small_app }
 
 fn report_on(app: App) -> Text { write(app, analysis.analyze(app)) }
 
-// The lines below a title.
-fn lines_under(report: Str, title: Str) -> List<Str> {
+// The lines below a title. There are none if the report leaves that section out.
+fn lines_under(report: Str, title: Str) -> List<Text> {
   for paragraph in report.split_text("\n\n") {
     lines = paragraph.lines()
-    if lines[0] == title { return lines[1..].map(line => line.trim()) }
+    if lines[0] == title { return lines[1..].map(line => copy line.trim()) }
   }
 
-  panic("the report has no such title")
+  []
 }
 
 fn follow_steps(edit phone: Phone, app: App, report: Str, title: Str) {
-  for index, line in lines_under(report, title) {
+  steps = lines_under(report, title)
+  expect not steps.is_empty()
+  for index, line in steps {
     if line == "(none)" { continue }
     words = line.words().list()
     expect words[..2] == ["{index + 1}.", "On"]
     expect words[2] == "{app.screens[phone.stack[phone.stack.size - 1]].name},"
     match words[3..] {
-      ["tap", label] => phone.tap(app, label)
+      ["tap", label] => _ = phone.tap(app, label)
       ["do", "part", number] => follow_steps(edit phone, app, report, "Part {number}:")
       else => panic("that isn't a step")
     }
@@ -108,4 +110,81 @@ test "a route with more taps than an Int can count gets a short report" {
   report = report_on(doubling_app(200, "Big"))
   expect report.starts_with("Bounded: the stack holds at most 901 MB.")
   expect report.lines().size < 2000
+}
+
+// What a phone finds that the flow which starts at a screen can return, in a report's words.
+fn flow_on_phone(app: App, screen: Int) -> Text {
+  var results = Set<Text>()
+  for phone, _ in explore(app, screen, ample_depth) {
+    if phone.result is some(result) and not phone.went_home {
+      _ = results.add(if result.is_empty() { "(no result)" } else { result })
+    }
+  }
+
+  ending = if results.is_empty() {
+    "never returns"
+  } else {
+    "returns {results.keys().sorted().join(", ")}"
+  }
+
+  "{app.screens[screen].name} {ending}"
+}
+
+fn check_flows_and_unused(app: App) {
+  explored = explore(app, app.start, ample_depth)
+  events = events_from(app, explored)
+  var flows = List<Text>(), unused = List<Text>()
+  for id, screen in app.screens {
+    if events.any((event, _) => event is :pushed(_, target) and target == id) {
+      flows.push(flow_on_phone(app, id))
+    }
+
+    if not explored.any((phone, _) => phone.stack.last() == id) {
+      unused.push("{screen.name} is never shown")
+      continue
+    }
+
+    for result, _ in screen.handlers {
+      if not events.has(:received(id, result)) {
+        unused.push("{screen.name} never receives {result}")
+      }
+    }
+  }
+
+  report = report_on(app)
+  expect lines_under(report, "How each nested flow can return:") == flows
+  expect lines_under(report, "Not counted:") == unused
+}
+
+test "the printed flows, and what isn't counted, are just what a phone finds" {
+  for seed in 0..2000 { check_flows_and_unused(small_app(seed)) }
+}
+
+test "a flow is listed only if a push that can happen opens it" {
+  app = description.parse("""
+    screen Home 1 MB
+      tap pay -> push Amount
+      on never -> push Help
+      on ok -> push Help  # Only Confirm receives this.
+    screen Amount 1 MB
+      tap next -> replace Confirm
+    screen Confirm 1 MB
+      tap pay -> push Pin
+      on ok -> return paid
+    screen Pin 1 MB
+      tap enter -> return ok
+    screen Orphan 1 MB
+      tap edit -> push Confirm
+      on never -> home
+    screen Help 1 MB
+    """)
+  report = report_on(app)
+  expect lines_under(report, "How each nested flow can return:")
+    == ["Amount returns paid", "Pin returns ok"]
+  expect lines_under(report, "Not counted:") == [
+    "Home never receives never",
+    "Home never receives ok",
+    "Orphan is never shown",
+    "Help is never shown",
+  ]
 }
