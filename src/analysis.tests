@@ -58,6 +58,24 @@ test "going home may be the way to the peak, even with the first screen on top" 
   expect peak_of(text) == "13: Home Login, by enter switch"
 }
 
+test "of two ways home, the one with fewer taps in all is taken" {
+  text = """
+    start Login
+    screen Home 100 KB
+    screen Login 1 KB
+      tap enroll -> push Form
+      on done -> home
+      tap skip -> replace Guest
+    screen Form 1 KB
+      tap next -> replace Review
+    screen Review 1 KB
+      tap send -> return done
+    screen Guest 1 KB
+      tap enter -> home
+    """
+  expect peak_of(text) == "100: Home, by skip enter"
+}
+
 test "of two stacks that tie, the nearer one is reported" {
   text = """
     screen Home 1 KB

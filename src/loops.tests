@@ -1,6 +1,6 @@
 import ./description
 import ./labels { labels }
-import ./phone { Phone, explore, small_app }
+import ./phone { Phone, ample_depth, events_from, explore, small_app }
 
 // The loop as "lead-in (repeated) +growth".
 fn loop_in(text: Str) -> Text? {
@@ -76,4 +76,69 @@ test "a loop grows a phone's stack each time, and without one no screen is stack
   }
 
   expect 200 < loop_count < 1800  // Both answers are well tried.
+}
+
+test "of two separate loops, the one that's fewer taps from launch is reported" {
+  far = "tap far -> push Hall"
+  near = "tap near -> push Near"
+  (first, second) = each((far, near), (near, far))
+  text = """
+    screen Home 1 KB
+      {first}
+      {second}
+    screen Hall 1 KB
+      tap on -> push Far
+    screen Far 500 KB
+      tap again -> push Far
+    screen Near 2 KB
+      tap again -> push Near
+    """
+  expect loop_in(text) == "near (again) +2"
+}
+
+test "the taps that a loop's own push needs count toward its distance" {
+  // Home pushes itself on the third tap. Feed is further from launch, but does so on the second.
+  text = """
+    screen Home 1 KB
+      tap pay -> push Amount
+      on paid -> push Home
+      tap feed -> push Feed
+    screen Amount 10 KB
+      tap next -> replace Confirm
+    screen Confirm 10 KB
+      tap yes -> return paid
+    screen Feed 100 KB
+      tap more -> push Feed
+    """
+  expect loop_in(text) == "feed (more) +100"
+  expect loop_in(text.replace("more -> push Feed", "more -> home")) == " (pay next yes) +1"
+}
+
+// The fewest taps from launch to each push that starts a growing loop on a phone. That's one whose
+// screen can come to the top again while the first copy is still beneath.
+fn growing_pushes(app: App) -> List<Int> {
+  events_from(app, explore(app, app.start, ample_depth)).filter_map((event, tap_count) => {
+    :pushed(from, target) = event else return none
+    comes_back = explore(app, target, ample_depth)
+      .any((phone, _) => { phone.stack.last() == from and not phone.went_home })
+
+    if comes_back { tap_count } else { none }
+  })
+}
+
+test "a phone finds no growing loop whose push is nearer than the reported one's" {
+  var choice_count = 0
+  for seed in 0..5000 {
+    app = small_app(seed)
+    survey = Survey(app)
+    distances = growing_pushes(app)
+    reported = find(app, survey).map(found => {
+      labels(survey.summaries.moves, found.lead_in + [found.repeated[0]]).size
+    })
+
+    expect reported == distances.min()
+    if distances.min() != distances.max() { choice_count += 1 }
+  }
+
+  expect choice_count > 200  // There often is a farther one to pick.
 }
