@@ -1,6 +1,6 @@
 import ./description
 import ./labels { labels }
-import ./phone { Phone, explore, small_app }
+import ./phone { Phone, Shape, explore, sample_app }
 
 // The peak as "kilobytes: stack, by taps".
 fn peak_of(text: Str) -> Text {
@@ -104,7 +104,10 @@ fn check_against_phone(app: App) {
 }
 
 test "the taps build the peak on a phone, which finds no heavier stack and no shorter way" {
-  for seed in 0..5000 { check_against_phone(small_app(seed)) }
+  shape = each(Shape.all)
+  for seed in 0..5000 { check_against_phone(sample_app(shape, seed)) }
 }
 
-test "the same holds for any seed" (seed: u32) { check_against_phone(small_app(seed)) }
+test "the same holds for any seed" (shape: Shape, seed: u32) {
+  check_against_phone(sample_app(shape, seed))
+}

@@ -1,6 +1,6 @@
 import ./description
 import ./labels { labels }
-import ./phone { Phone, ample_depth, events_from, explore, small_app }
+import ./phone { Phone, Shape, ample_depth, events_from, explore, sample_app }
 
 // The loop as "lead-in (repeated) +growth".
 fn loop_in(text: Str) -> Text? {
@@ -53,9 +53,10 @@ test "a loop may need a nested flow to return, or lie beyond a trip home" {
 }
 
 test "a loop grows a phone's stack each time, and without one no screen is stacked twice" {
+  shape = each(Shape.all)
   var loop_count = 0
   for seed in 0..2000 {
-    app = small_app(seed)
+    app = sample_app(shape, seed)
     survey = Survey(app)
     found = find(app, survey) else {
       count = app.screens.size
@@ -127,9 +128,10 @@ fn growing_pushes(app: App) -> List<Int> {
 }
 
 test "a phone finds no growing loop whose push is nearer than the reported one's" {
+  shape = each(Shape.all)
   var choice_count = 0
   for seed in 0..5000 {
-    app = small_app(seed)
+    app = sample_app(shape, seed)
     survey = Survey(app)
     distances = growing_pushes(app)
     reported = find(app, survey).map(found => {

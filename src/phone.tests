@@ -84,12 +84,22 @@ pub fn events_from(app: App, explored: Map<Phone, Int>) -> Map<Event, Int> {
   taps_to
 }
 
-// Exploring this deep finds all that the tests' small apps can do. It's more than their screens,
-// since a flow that opens itself may return some result only by passing it down several copies.
+// Exploring this deep finds all that the tests' sample apps can do. It can take more than an app's
+// screens, since a flow that opens itself may return a result only by passing it down several
+// copies.
 pub const ample_depth = 9
 
+pub type Shape = tangled | layered
+
+pub fn sample_app(shape: Shape, seed: Int) -> App {
+  match shape {
+    :tangled => tangled_app(seed)
+    :layered => layered_app(seed)
+  }
+}
+
 // An app of up to five screens. Most pushes lead to a later screen, or nearly every app would loop.
-pub fn small_app(seed: Int) -> App {
+fn tangled_app(seed: Int) -> App {
   var rng = random.new(seed), screens = List<Screen>()
   count = 1 + rng.below(5)
   for id in 0..count {
@@ -113,5 +123,62 @@ fn random_action(edit rng: random.Rng, from: Int, count: Int) -> Action {
     7..=9 => :replace(rng.below(count))
     10 => :home
     else => :back(["yes", "yes", "no", "no", ""][rng.below(5)])
+  }
+}
+
+const page_count = 4
+const dialog_count = 5
+
+// Pages that open dialogs and act on their results. A tangled app seldom has a long move, or two
+// ways to one place, so it can't tell whether a search finds the fewest taps. These often have
+// both.
+fn layered_app(seed: Int) -> App {
+  var rng = random.new(seed), screens = List<Screen>()
+  for id in 0..page_count + dialog_count {
+    var screen = Screen { name: "S{id}", cost: 1 + rng.below(3) }
+    for n in 0..1 + rng.below(3) {
+      screen.taps["t{n}"] = if id >= page_count {
+        dialog_action(edit rng, id)
+      } else if rng.below(2) == 0 {
+        :push(page_count + rng.below(dialog_count))
+      } else {
+        page_action(edit rng, id)
+      }
+    }
+
+    for result in results {
+      if rng.below(4) == 0 { continue }
+      screen.handlers[result] = if id >= page_count {
+        dialog_action(edit rng, id)
+      } else {
+        page_action(edit rng, id)
+      }
+    }
+
+    screens.push(screen)
+  }
+
+  App { screens, start: 0, home: rng.below(page_count) }
+}
+
+const results: List<Text> = ["yes", "no", "later"]
+
+fn page_action(edit rng: random.Rng, from: Int) -> Action {
+  match rng.below(12) {
+    0..=5 if from + 1 < page_count => :push(rng.between(from + 1, page_count - 1))
+    6 => :push(rng.below(page_count))
+    7..=8 => :replace(rng.between(from, page_count - 1))
+    9 => :home
+    else => :push(page_count + rng.below(dialog_count))
+  }
+}
+
+// A dialog only leads to later ones, so it's never part of a loop.
+fn dialog_action(edit rng: random.Rng, from: Int) -> Action {
+  last = page_count + dialog_count - 1
+  match rng.below(6) {
+    0..=1 if from < last => :push(rng.between(from + 1, last))
+    2..=3 if from < last => :replace(rng.between(from + 1, min(from + 2, last)))
+    else => :back(results[rng.below(results.size)])
   }
 }

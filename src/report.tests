@@ -1,6 +1,6 @@
 // These tests read a report as a developer would, and make its taps on the model phone.
 import ./description
-import ./phone { Phone, ample_depth, events_from, explore, small_app }
+import ./phone { Phone, Shape, ample_depth, events_from, explore, sample_app }
 
 fn report_on(app: App) -> Text { write(app, analysis.analyze(app)) }
 
@@ -65,7 +65,8 @@ fn check_report(app: App) {
 }
 
 test "the printed taps give the printed numbers" {
-  for seed in 0..2000 { check_report(small_app(seed)) }
+  shape = each(Shape.all)
+  for seed in 0..2000 { check_report(sample_app(shape, seed)) }
 }
 
 test "a loop lists every screen that it leaves behind, and none that it replaces" {
@@ -157,7 +158,8 @@ fn check_flows_and_unused(app: App) {
 }
 
 test "the printed flows, and what isn't counted, are just what a phone finds" {
-  for seed in 0..2000 { check_flows_and_unused(small_app(seed)) }
+  shape = each(Shape.all)
+  for seed in 0..2000 { check_flows_and_unused(sample_app(shape, seed)) }
 }
 
 test "a flow is listed only if a push that can happen opens it" {

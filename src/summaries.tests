@@ -1,6 +1,6 @@
 import ./description
 import ./labels { labels }
-import ./phone { Phone, explore, small_app }
+import ./phone { Phone, Shape, ample_depth, explore, sample_app }
 
 // The results that the first screen's flow can return, each with its taps.
 fn ways_to_return(text: Str) -> List<Text> {
@@ -53,7 +53,7 @@ fn check_against_phone(app: App) {
       expect taps.size == summaries.moves[id].tap_count
     }
 
-    for phone, tap_count in explore(app, screen, 4) {
+    for phone, tap_count in explore(app, screen, ample_depth) {
       if phone.result is some(result) and not phone.went_home {
         expect summary.returns.get(result) is some(id)
           and summaries.moves[id].tap_count <= tap_count
@@ -63,5 +63,6 @@ fn check_against_phone(app: App) {
 }
 
 test "every summarized return happens on a phone, and a phone finds no other or shorter one" {
-  for seed in 0..1000 { check_against_phone(small_app(seed)) }
+  shape = each(Shape.all)
+  for seed in 0..1000 { check_against_phone(sample_app(shape, seed)) }
 }
