@@ -1,7 +1,7 @@
 // A slow and obvious model for the tests: a phone that keeps a real stack, and a search that lists
 // stacks one by one. It's written from the spec, and calls nothing of the analysis.
 import random
-import ./app { Action, App, Screen }
+import ./app { Action, App, Screen, ScreenId }
 
 // `result` is what the bottom screen returned, once the stack is empty.
 pub data Phone { stack: List<Int>, result: Text? = none, went_home: Bool = false }
@@ -179,6 +179,40 @@ fn dialog_action(edit rng: random.Rng, from: Int) -> Action {
   match rng.below(6) {
     0..=1 if from < last => :push(rng.between(from + 1, last))
     2..=3 if from < last => :replace(rng.between(from + 1, min(from + 2, last)))
+    else => :back(results[rng.below(results.size)])
+  }
+}
+
+// An app of 60 screens in shuffled order, with costs up to the limit. Its screens mostly lead to
+// the next few, so its flows nest deeply.
+pub fn large_app(seed: Int) -> App {
+  var rng = random.new(seed), ids = List<ScreenId>.filled_by(60, id => id)
+  rng.shuffle(edit ids)
+  var screens = List.filled_by(ids.size, id => {
+    Screen { name: "S{id}", cost: rng.between(1, 1_000_000_000) }
+  })
+
+  for rank, id in ids {
+    for n in 0..rng.between(1, 3) {
+      screens[id].taps["t{n}"] = nearby_action(edit rng, ids, rank)
+    }
+
+    for result in results {
+      screens[id].handlers[result] = nearby_action(edit rng, ids, rank)
+    }
+  }
+
+  App { screens, start: ids[rng.below(10)], home: ids[rng.below(10)] }
+}
+
+fn nearby_action(edit rng: random.Rng, ids: [ScreenId], rank: Int) -> Action {
+  later = ids.get(rank + rng.between(1, 6))
+  earlier = ids[max(rank - rng.below(4), 0)]
+  match (rng.below(100), later) {
+    (0..=39, some(target)) => :push(target)
+    (40..=59, some(target)) => :replace(target)
+    (60..=61, _) => :replace(earlier)
+    (62..=64, _) => :home
     else => :back(results[rng.below(results.size)])
   }
 }

@@ -1,6 +1,6 @@
 // These tests read a report as a developer would, and make its taps on the model phone.
 import ./description
-import ./phone { Phone, Shape, ample_depth, events_from, explore, sample_app }
+import ./phone { Phone, Shape, ample_depth, events_from, explore, large_app, sample_app }
 
 fn report_on(app: App) -> Text { write(app, analysis.analyze(app)) }
 
@@ -69,6 +69,21 @@ test "the printed taps give the printed numbers" {
   for seed in 0..2000 { check_report(sample_app(shape, seed)) }
 }
 
+// No phone could list these apps' stacks, but each run checks its own answer, and panics if it's
+// wrong.
+test "a larger app gets an answer too, and its printed taps give the printed numbers" {
+  var bounded_count = 0
+  for seed in 0..500 {
+    app = large_app(seed)
+    check_report(app)
+    if analysis.analyze(app).verdict is :bounded(peak) and peak.stack.size > 5 {
+      bounded_count += 1
+    }
+  }
+
+  expect 50 < bounded_count < 450  // Deep stacks are well tried, and they aren't all that is.
+}
+
 test "a loop lists every screen that it leaves behind, and none that it replaces" {
   app = description.parse("""
     screen Home 1 MB
@@ -92,6 +107,7 @@ test "a loop lists every screen that it leaves behind, and none that it replaces
 // Each level has to finish the next one twice before it returns. Home then pushes `prize`.
 fn doubling_app(levels: Int, prize: Str) -> App {
   var text = "screen Home 1 MB\ntap go -> push A0\non done -> push {prize}\nscreen Big 900 MB\n"
+  text.add("screen Feed 2 MB\ntap more -> push Feed\n")
   for level in 0..levels {
     text.add("screen A{level} 1 KB\ntap go -> push A{level + 1}\non done -> replace B{level}\n")
     text.add("screen B{level} 1 KB\ntap go -> push A{level + 1}\non done -> return done\n")
@@ -102,8 +118,33 @@ fn doubling_app(levels: Int, prize: Str) -> App {
 
 test "taps that are listed in parts still give the printed numbers" {
   levels = each(0..=9)
-  app = doubling_app(levels, each("Big", "Home"))
+
+  // The long stretch leads to the peak, is inside a loop, or leads to a loop.
+  app = doubling_app(levels, each("Big", "Home", "Feed"))
   expect report_on(app).contains("Part 1:") == (levels >= 4)
+  check_report(app)
+}
+
+test "a stretch that's needed twice is a part only if it's over 20 taps" {
+  tap_count = each(20, 21)
+  var text = """
+    screen Home 1 MB
+      tap first -> push Step1
+      on done -> replace Again
+    screen Again 1 MB
+      tap second -> push Step1
+      on done -> push Big
+    screen Big 900 MB
+
+    """
+  for step in 1..tap_count {
+    text.add("screen Step{step} 1 KB\ntap next -> replace Step{step + 1}\n")
+  }
+
+  app = description.parse(text + "screen Step{tap_count} 1 KB\ntap end -> return done")
+  report = report_on(app)
+  expect lines_under(report, "Taps from launch:").size == if tap_count == 20 { 42 } else { 4 }
+  expect lines_under(report, "Part 1:").size == if tap_count == 20 { 0 } else { 21 }
   check_report(app)
 }
 
