@@ -1,3 +1,6 @@
+import random
+import ./writer
+
 const payments = """
   # The app opens on a splash screen.
   start Splash
@@ -99,6 +102,79 @@ test "a damaged description is refused, or names only screens that exist" (at: u
   for screen in app.screens {
     for action in screen.taps.values() + screen.handlers.values() {
       if action is :push(target) | :replace(target) { expect target < app.screens.size }
+    }
+  }
+}
+
+const line_ends: List<Text> = ["\n", "\r\n", "\r"]
+
+fn check_reads_back(seed: Int) {
+  var rng = random.new(seed)
+  written = writer.awkward_app(edit rng)
+  var text: Text = if rng.chance(0.2) { "\u{feff}" } else { "" }
+  for index, line in writer.decorate(edit rng, writer.statements(edit rng, written)) {
+    if index > 0 { text.add(line_ends[rng.below(line_ends.size)]) }
+    text.add(line)
+  }
+
+  if rng.chance(0.5) { text.add("\n") }
+  expect parse(text) == written
+}
+
+test "an app reads back as it was written, however it's laid out" {
+  for seed in 0..1000 { check_reads_back(seed) }
+}
+
+test "the same holds for any seed" (seed: u32) { check_reads_back(seed) }
+
+// Lines that are wrong wherever they stand.
+const wrong_lines: List<Text> = [
+  "Screen New 1 MB",
+  "tapx -> home",
+  "-> home",
+  "// a comment",
+  "screen New",
+  "screen New 0 KB",
+  "screen New 1 MB extra",
+  "screen New 1 MB tap x -> home",
+  "tap new",
+  "tap new - > home",
+  "tap new # -> home",
+  "tap new -> home -> home",
+  "tap new -> Home",
+  "tap new -> push Missing",
+  "tap new -> return a b",
+  "on new one -> home",
+  "on -> home",
+  "on new -> replace Missing",
+  "start",
+  "start Missing",
+  "home Missing",
+  "home Pay Pay",
+]
+
+test "a wrong line is refused wherever it stands, and a later one isn't reported instead" {
+  wrong = each(wrong_lines)
+  for seed in 0..40 {
+    var rng = random.new(seed)
+    var lines = writer.decorate(edit rng, writer.statements(edit rng, writer.awkward_app(edit rng)))
+    at = [0, rng.between(0, lines.size), lines.size][seed % 3]
+    lines.insert(at, wrong)
+    if rng.chance(0.5) { lines.push(wrong_lines[rng.below(wrong_lines.size)]) }
+    expect parse(lines.join(line_ends[rng.below(line_ends.size)])) fails Mistake { line, .. }
+      and line == at + 1
+  }
+}
+
+test "any statement that's given twice is refused, and doesn't replace the first" {
+  for seed in 0..30 {
+    var rng = random.new(seed)
+    lines = writer.statements(edit rng, writer.awkward_app(edit rng))
+    for at, repeated in lines {
+      var doubled = copy lines
+      doubled.insert(at + 1, repeated)
+      expect parse(doubled.join("\n")) fails Mistake { line, problem: :repeated(_) }
+        and line == at + 2
     }
   }
 }
