@@ -5,6 +5,7 @@ import ./memory
 pub data Mistake { line: Int, problem: Problem }
 
 pub type Problem =
+  | not_utf8
   | unknown_statement(Text)
   | bad_name(Text)
   | bad_cost
@@ -17,6 +18,7 @@ pub type Problem =
 
 pub fn Problem.message(self) -> Text {
   match self {
+    :not_utf8 => "the description isn't UTF-8 text"
     :unknown_statement(word) => "expected screen, tap, on, start or home, but found \"{word}\""
     :bad_name(text) => "expected a name of one word, but found \"{text}\""
     :bad_cost => "expected a cost such as 800 KB or 12.5 MB, in whole KB from 1 KB to 1000000 MB"
@@ -41,9 +43,16 @@ type Draft {
   home: ScreenId? = none,
 }
 
+pub fn decode(bytes: [u8]) -> Str {
+  bytes.utf8() else {
+    at = bytes.find_invalid_utf8() else panic("some byte isn't UTF-8")
+    line = unify_line_ends(bytes[..at].utf8_lossy()).count("\n") + 1
+    fail Mistake { line, problem: :not_utf8 }
+  }
+}
+
 pub fn parse(text: Str) -> App {
-  // A lone CR has to end a line too, or a comment could swallow the statements after it.
-  plain = text.trim_prefix("\u{feff}").replace("\r\n", "\n").replace("\r", "\n")
+  plain = unify_line_ends(text.trim_prefix("\u{feff}"))
   statements = split_statements(plain)
   var draft = Draft { ids: number_screens(statements) }
   for statement in statements {
@@ -54,6 +63,9 @@ pub fn parse(text: Str) -> App {
   home = draft.home else 0
   App { screens: draft.screens, start: draft.start else home, home }
 }
+
+// A lone CR has to end a line too, or a comment could swallow the statements after it.
+fn unify_line_ends(text: Str) -> Text { text.replace("\r\n", "\n").replace("\r", "\n") }
 
 fn split_statements(text: Str) -> List<Statement> {
   var statements = List<Statement>()

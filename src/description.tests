@@ -92,6 +92,14 @@ test "a mistake in an action is refused with its line" {
   expect mistake("{a}on x -> home\non x -> return") == `3: "on x" is given twice`
 }
 
+test "a byte that isn't UTF-8 is refused with its line, even in a comment" {
+  end = each("\n", "\r\n", "\r")
+  before = each("", "tap Re", "# Re")
+  latin1_c_cedilla: [u8] = [0xe7]
+  bytes = concat(["screen Reçu 1 MB{end}{end}{before}", latin1_c_cedilla, "u -> home{end}"])
+  expect decode(bytes) fails Mistake { line: 3, problem: :not_utf8 }
+}
+
 test "a damaged description is refused, or names only screens that exist" (at: u16, byte: u8?) {
   var bytes = copy payments.bytes
   index = Int(at) % bytes.size

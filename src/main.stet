@@ -21,8 +21,7 @@ Options is cli.Cli { file as "FILE" }
 fn main() -> u8 {
   options = cli.read<Options>("screenstack") catch e { return cli.report(e) }
   bytes = io.reader_or_stdin(options.file?.path()).read_all() catch e { return complain("{e}") }
-  text = bytes.utf8() else return complain("the description isn't UTF-8 text")
-  app = description.parse(text) catch mistake {
+  app = description.parse(description.decode(bytes)) catch mistake {
     return complain("line {mistake.line}: {mistake.problem.message()}")
   }
 

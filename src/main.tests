@@ -116,7 +116,7 @@ test "trouble exits with 2, and prints no report" with scenarios {
     expect run_command("", input: "screen A 1 MB\ntap x -> push B")
       == trouble(`line 2: there is no screen named "B"`)
     scenarios.write_file("binary", [0xff, 0xfe])
-    expect run_command("binary") == trouble("the description isn't UTF-8 text")
+    expect run_command("binary") == trouble("line 1: the description isn't UTF-8 text")
     expect run_command("payments.nav pay-again.nav")
       is CommandResult { exit_code: 2, stdout: "", .. }
   })
