@@ -22,6 +22,8 @@
 - A cost is a whole number of kilobytes, from 1 KB to 1,000,000 MB. Any other is refused, not rounded.
 - Names, labels and results are case-sensitive. A label can't contain `#` or `->`.
 - A screen, a `start` or a `home` can't be given twice, nor a label or a result twice on one screen.
+- A line ends at LF, CR LF or CR. A soft line break inside a comment (VT, FF, U+0085, U+2028 or U+2029)
+  is refused, since in some editors the text after it looks like a statement.
 - Only the first mistake in a description is reported, but a byte that isn't UTF-8 goes before any other.
 - A result that the screen beneath has no `on` for is dropped. No `on` reacts to a plain `return`.
 - Going home always leaves a fresh home screen, even if there was none on the stack.

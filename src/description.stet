@@ -6,6 +6,7 @@ pub data Mistake { line: Int, problem: Problem }
 
 pub type Problem =
   | not_utf8
+  | break_in_comment
   | unknown_statement(Text)
   | bad_name(Text)
   | bad_cost
@@ -19,6 +20,7 @@ pub type Problem =
 pub fn Problem.message(self) -> Text {
   match self {
     :not_utf8 => "the description isn't UTF-8 text"
+    :break_in_comment => "a comment has a soft line break, which doesn't end it"
     :unknown_statement(word) => "expected screen, tap, on, start or home, but found \"{word}\""
     :bad_name(text) => "expected a name of one word, but found \"{text}\""
     :bad_cost => "expected a cost such as 800 KB or 12.5 MB, in whole KB from 1 KB to 1000000 MB"
@@ -31,8 +33,8 @@ pub fn Problem.message(self) -> Text {
   }
 }
 
-// A line without its comment, split after its first word.
-type Statement { line: Int, keyword: Str, rest: Str }
+// A line, split after its first word and at its comment. A blank one has an empty keyword.
+type Statement { keyword: Str, rest: Str, comment: Str }
 
 // What has been read so far. `ids` is complete from the start, since an action may name a screen
 // that comes later.
@@ -53,10 +55,10 @@ pub fn decode(bytes: [u8]) -> Str {
 
 pub fn parse(text: Str) -> App {
   plain = unify_line_ends(text.trim_prefix("\u{feff}"))
-  statements = split_statements(plain)
+  statements = plain.lines().map(line => split_statement(line))
   var draft = Draft { ids: number_screens(statements) }
-  for statement in statements {
-    draft.add(statement) catch problem { fail Mistake { line: statement.line, problem } }
+  for index, statement in statements {
+    draft.add(statement) catch problem { fail Mistake { line: index + 1, problem } }
   }
 
   if draft.screens.is_empty() { fail Mistake { line: 1, problem: :no_screens } }
@@ -67,17 +69,14 @@ pub fn parse(text: Str) -> App {
 // A lone CR has to end a line too, or a comment could swallow the statements after it.
 fn unify_line_ends(text: Str) -> Text { text.replace("\r\n", "\n").replace("\r", "\n") }
 
-fn split_statements(text: Str) -> List<Statement> {
-  var statements = List<Statement>()
-  for index, line in text.lines() {
-    (code, _) = line.cut('#')
-    (keyword, rest) = split_first_word(code)
-    if not keyword.is_empty() {
-      statements.push(Statement { line: index + 1, keyword, rest })
-    }
-  }
+// Some editors show these as line ends and others don't, so the text after one in a comment may or
+// may not be meant as a statement.
+fn is_soft_break(c: Char) -> Bool { c is '\u{b}' | '\u{c}' | '\u{85}' | '\u{2028}' | '\u{2029}' }
 
-  statements
+fn split_statement(line: Str) -> Statement {
+  (code, comment) = line.cut('#')
+  (keyword, rest) = split_first_word(code)
+  Statement { keyword, rest, comment: comment else "" }
 }
 
 fn split_first_word(text: Str) -> (Str, Str) {
@@ -98,7 +97,9 @@ fn number_screens(statements: [Statement]) -> Map<Text, ScreenId> {
 }
 
 fn Draft.add(edit self, statement: Statement) {
+  if statement.comment.trim_end().chars.any(c => is_soft_break(c)) { fail Problem.break_in_comment }
   match statement.keyword {
+    "" => {}
     "screen" => @add_screen(statement.rest)
     "tap" => @add_tap(statement.rest)
     "on" => @add_handler(statement.rest)

@@ -100,6 +100,15 @@ test "a byte that isn't UTF-8 is refused with its line, even in a comment" {
   expect decode(bytes) fails Mistake { line: 3, problem: :not_utf8 }
 }
 
+test "a comment can't hide a statement behind a soft line break" {
+  soft = each("\u{b}", "\u{c}", "\u{85}", "\u{2028}", "\u{2029}")
+  expect mistake("screen A 1 MB\n#{each("", " the loop")}{soft}tap again -> push A")
+    == "2: a comment has a soft line break, which doesn't end it"
+  expect parse("screen A 1 MB # first{soft}tap again -> push A") fails Mistake { line: 1, .. }
+  expect parse("screen A 1 MB\ntap x -> return{soft}tap y -> push A") fails Mistake { line: 2, .. }
+  expect mistake("# page one\u{c}\n\u{c}\nscreen A 1 MB") == "accepted"
+}
+
 test "a damaged description is refused, or names only screens that exist" (at: u16, byte: u8?) {
   var bytes = copy payments.bytes
   index = Int(at) % bytes.size
