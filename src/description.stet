@@ -1,5 +1,6 @@
 // Reads the text that describes an app. README.md gives the format.
 import ./app { Action, App, Screen, ScreenId }
+import ./format { after_first_word, cause, effect, first_word, is_named, spells }
 import ./memory
 
 pub data Mistake { line: Int, problem: Problem }
@@ -44,6 +45,12 @@ type Draft {
   start: ScreenId? = none,
   home: ScreenId? = none,
 }
+  claim is_numbered(@ids)
+
+// Each name's id is its position in the map.
+spec fn is_numbered(ids: Map<Text, ScreenId>) -> Bool {
+  every name, id in ids { is_named(ids.keys(), id, name) }
+}
 
 pub fn decode(bytes: [u8]) -> Str {
   bytes.utf8() else {
@@ -74,18 +81,24 @@ fn unify_line_ends(text: Str) -> Text { text.replace("\r\n", "\n").replace("\r",
 fn is_soft_break(c: Char) -> Bool { c is '\u{b}' | '\u{c}' | '\u{85}' | '\u{2028}' | '\u{2029}' }
 
 fn split_statement(line: Str) -> Statement {
+  claim result.keyword == format.line_of(line).keyword and result.rest == format.line_of(line).rest
+
   (code, comment) = line.cut('#')
   (keyword, rest) = split_first_word(code)
   Statement { keyword, rest, comment: comment else "" }
 }
 
 fn split_first_word(text: Str) -> (Str, Str) {
+  claim result.0 == first_word(text) and result.1 == after_first_word(text)
+
   trimmed = text.trim()
   word = trimmed.words().first() else ""
   (word, trimmed[word.size..].trim())
 }
 
 fn number_screens(statements: [Statement]) -> Map<Text, ScreenId> {
+  claim is_numbered(result)
+
   var ids = Map<Text, ScreenId>()
   for statement in statements {
     if statement.keyword != "screen" { continue }
@@ -139,12 +152,18 @@ fn Draft.add_handler(edit self, text: Str) {
 
 // Reads "TRIGGER -> ACTION".
 fn Draft.parse_trigger(self, text: Str) -> (Text, Action) {
+  claim if succeeds {
+    result.0 == cause(text) and spells(@ids.keys(), effect(text), result.1)
+  }
+
   (trigger, some(action)) = text.cut_text("->") else fail Problem.bad_trigger
   if trigger.is_blank() { fail Problem.bad_trigger }
   (trigger.trim(), @parse_action(action))
 }
 
 fn Draft.parse_action(self, text: Str) -> Action {
+  claim if succeeds { spells(@ids.keys(), text.word_list(), result) }
+
   match text.words().list() {
     ["push", name] => :push(@find_screen(name))
     ["replace", name] => :replace(@find_screen(name))
@@ -156,6 +175,10 @@ fn Draft.parse_action(self, text: Str) -> Action {
 }
 
 fn Draft.find_screen(self, text: Str) -> ScreenId {
+  claim if succeeds {
+    @ids.get(text) == result and is_named(@ids.keys(), result, text)
+  }
+
   @ids.get(parse_name(text)) else fail Problem.unknown_screen(text)
 }
 

@@ -6,8 +6,21 @@ pub type Cost = Int where 1 <= it <= 1_000_000_000
 
 type Megabytes = Decimal(3)
 
+// The kilobytes that an amount stands for, with no limit, or none if it isn't a whole number of
+// them.
+pub spec fn kilobytes_in(text: [u8]) -> Int? {
+  if text.strip_suffix("KB") is some(number) { return parsed_int(number.trim()) }
+  number = try text.strip_suffix("MB")
+  digits = try number.trim().utf8()
+  if digits.size > 1 << 48 { return none }  // No text that code can hold is that long.
+  (try Megabytes.read(digits)).units
+}
+
 // Reads a cost such as "800 KB" or "12.5MB".
 pub fn parse_cost(text: Str) -> Cost? {
+  claim if result is some(cost) { kilobytes_in(text) == cost }
+  claim if kilobytes_in(text) is some(amount) and 1 <= amount <= 1_000_000_000 { result == amount }
+
   if text.strip_suffix("KB") is some(number) { return Cost.of(try number.trim().to_int()) }
   number = try text.strip_suffix("MB")
   megabytes = try Megabytes.read(number.trim())
