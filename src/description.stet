@@ -1,7 +1,11 @@
 // Reads the text that describes an app. README.md gives the format.
 import ./app { Action, App, Screen, ScreenId }
-import ./format { after_first_word, cause, effect, first_word, is_named, spells }
+import ./format {
+  Line, after_first_word, cause, effect, first_word, given, given_on, is_named, spells,
+}
 import ./memory
+
+part proofs/description
 
 pub data Mistake { line: Int, problem: Problem }
 
@@ -47,11 +51,6 @@ type Draft {
 }
   claim is_numbered(@ids)
 
-// Each name's id is its position in the map.
-spec fn is_numbered(ids: Map<Text, ScreenId>) -> Bool {
-  every name, id in ids { is_named(ids.keys(), id, name) }
-}
-
 pub fn decode(bytes: [u8]) -> Str {
   bytes.utf8() else {
     at = bytes.find_invalid_utf8() else panic("some byte isn't UTF-8")
@@ -61,16 +60,34 @@ pub fn decode(bytes: [u8]) -> Str {
 }
 
 pub fn parse(text: Str) -> App {
-  plain = unify_line_ends(text.trim_prefix("\u{feff}"))
+  claim if succeeds { format.describes(format.lines_of(text), result) }
+
+  plain = unify_line_ends(text)
   statements = plain.lines().map(line => split_statement(line))
+  prove if statements.size > 0 { as_lines(statements) == format.lines_of(text) }
+  assemble(statements)
+}
+
+fn assemble(statements: [Statement]) -> App {
+  claim if succeeds { format.describes(as_lines(statements), result) }
+
+  spec lines = as_lines(statements)
   var draft = Draft { ids: number_screens(statements) }
+  spec ids = draft.ids
   for index, statement in statements {
+    invariant identical(draft.ids, ids) and has_read(draft, lines[..index])
+
+    spec before = draft
     draft.add(statement) catch problem { fail Mistake { line: index + 1, problem } }
+    proof one_more_line(before, draft, lines, index)
   }
 
   if draft.screens.is_empty() { fail Mistake { line: 1, problem: :no_screens } }
+  spec finished = draft
   home = draft.home else 0
-  App { screens: draft.screens, start: draft.start else home, home }
+  app = App { screens: draft.screens, start: draft.start else home, home }
+  proof all_lines_read(finished, lines, app)
+  app
 }
 
 // A lone CR has to end a line too, or a comment could swallow the statements after it.
@@ -97,10 +114,13 @@ fn split_first_word(text: Str) -> (Str, Str) {
 }
 
 fn number_screens(statements: [Statement]) -> Map<Text, ScreenId> {
-  claim is_numbered(result)
+  claim is_numbered(result) and has_names(result, given(as_lines(statements), "screen"))
 
+  spec lines = as_lines(statements)
   var ids = Map<Text, ScreenId>()
-  for statement in statements {
+  for index, statement in statements {
+    invariant is_numbered(ids) and has_names(ids, given(lines[..index], "screen"))
+
     if statement.keyword != "screen" { continue }
     (name, _) = split_first_word(statement.rest)
     if not ids.has(name) { ids[name] = ids.size }
@@ -110,6 +130,9 @@ fn number_screens(statements: [Statement]) -> Map<Text, ScreenId> {
 }
 
 fn Draft.add(edit self, statement: Statement) {
+  claim if succeeds { takes_in(old self, self, as_line(statement)) }
+  claim identical(@ids, old @ids)
+
   if statement.comment.trim_end().chars.any(c => is_soft_break(c)) { fail Problem.break_in_comment }
   match statement.keyword {
     "" => {}
@@ -129,6 +152,9 @@ fn Draft.add(edit self, statement: Statement) {
 }
 
 fn Draft.add_screen(edit self, text: Str) {
+  claim identical(self, Draft { ..old self, screens: @screens })
+  claim if succeeds { adds_screen(@ids, old @screens, @screens, text) }
+
   (name, amount) = split_first_word(text)
   if @find_screen(name) < @screens.size { fail Problem.repeated("screen {name}") }
   cost = memory.parse_cost(amount) else fail Problem.bad_cost
@@ -136,6 +162,9 @@ fn Draft.add_screen(edit self, text: Str) {
 }
 
 fn Draft.add_tap(edit self, text: Str) {
+  claim identical(self, Draft { ..old self, screens: @screens })
+  claim if succeeds { adds_tap(@ids, old @screens, @screens, text) }
+
   (label, action) = @parse_trigger(text)
   edit screen = @screens.last() else fail Problem.outside_screen
   if screen.taps.has(label) { fail Problem.repeated("tap {label}") }
@@ -143,6 +172,9 @@ fn Draft.add_tap(edit self, text: Str) {
 }
 
 fn Draft.add_handler(edit self, text: Str) {
+  claim identical(self, Draft { ..old self, screens: @screens })
+  claim if succeeds { adds_handler(@ids, old @screens, @screens, text) }
+
   (trigger, action) = @parse_trigger(text)
   result = parse_name(trigger)
   edit screen = @screens.last() else fail Problem.outside_screen
