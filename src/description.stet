@@ -52,6 +52,8 @@ type Draft {
   claim is_numbered(@ids)
 
 pub fn decode(bytes: [u8]) -> Str {
+  claim if succeeds { result.bytes == bytes }
+
   bytes.utf8() else {
     at = bytes.find_invalid_utf8() else panic("some byte isn't UTF-8")
     line = unify_line_ends(bytes[..at].utf8_lossy()).count("\n") + 1

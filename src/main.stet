@@ -3,7 +3,10 @@ import cli
 import io
 import system
 import ./analysis { analyze }
+import ./ceiling
 import ./description
+import ./format
+import ./loops
 import ./report
 
 const exit_bounded = 0
@@ -19,6 +22,33 @@ data Options {
 Options is cli.Cli { file as "FILE" }
 
 fn main() -> u8 {
+  // Apart from --help, nothing is printed but the report on an app that has all that the input
+  // says.
+  claim before io.write_stdout(output) {
+    any io.Reader.read_all returned input {
+      any analyze(described) returned found {
+        format.describes(format.lines_of(input), described)
+          and any report.write(shown, told) returned text {
+            identical(shown, described) and identical(told, found) and output == text.bytes
+          }
+      }
+    }
+  }
+
+  // A script can trust the exit code. Before any input is read, --help also exits with 0.
+  claim not io.Reader.read_all called
+    or result == 2
+    or (io.write_stdout returned _ and any analyze(described) returned found {
+      match found.verdict {
+        :bounded(peak) => result == 0 and ceiling.is_never_exceeded(described, peak.kilobytes)
+        :unbounded(growing) =>
+          result == 1 and loops.grows_forever(described, found.survey.summaries.moves, growing)
+      }
+    })
+
+  claim never uses Console except [cli.read, cli.report, io.write_stdout]
+  claim analyze.calls.size <= 1 and io.write_stdout.calls.size <= 1
+
   options = cli.read<Options>("screenstack") catch e { return cli.report(e) }
   bytes = io.reader_or_stdin(options.file?.path()).read_all() catch e { return complain("{e}") }
   app = description.parse(description.decode(bytes)) catch mistake {
