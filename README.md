@@ -2,7 +2,8 @@
 
 Finds the heaviest back stack that an app's navigation can build, with the fewest taps that lead
 there, or a loop of taps that grows the stack forever. It summarizes how each nested flow can return,
-so it never lists stacks. An app of 100,000 screens takes about a second.
+so it never lists stacks. An app of 100,000 screens takes from under a second to a few seconds,
+depending on its taps and results (see [Time and memory](#time-and-memory)).
 
     stet build
     tmp/main examples/payments.nav
@@ -76,8 +77,15 @@ for a misspelled result, which can make the peak too low.
 Nested flows can need more taps than could ever be printed. So a stretch of over 20 taps that's needed
 more than once is listed once, as "Part 1", and a step then says "do part 1".
 
-Time and memory grow with the number of actions times the number of results that a flow can return.
-A thousand screens that can each return a thousand results take about a second and 250 MB.
+## Time and memory
+Both grow with the number of actions times the number of results that a flow can return. These were
+measured on one machine, and test/large.sh runs the first two.
+
+| App | Time | Memory |
+|-|-|-|
+| 100,000 screens in a chain, with one tap and one `on` each, and one result | 0.2 s | 110 MB |
+| 100,000 screens that lead all over the app, with five taps and one `on` each, and eight results | 3 to 4.5 s | 330 MB |
+| 1,000 screens that can each return 1,000 results | up to 1 s | up to 250 MB |
 
 ## What's proved
 src/navigation.stet defines what taps do to a real stack, and the proofs are about that definition.

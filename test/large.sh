@@ -54,3 +54,23 @@ awk 'BEGIN {
   for (i = 0; i < 50000; i++)
     print "screen T" i " 2 MB\ntap menu -> replace Menu\ntap pick -> return r" i % 10
 }' | check 0 "Bounded: the stack holds at most 501 MB."
+
+# A ring of 100,000 screens, all of which each repetition leaves behind.
+awk 'BEGIN {
+  for (i = 0; i < 100000; i++) print "screen S" i " 1 MB\ntap go -> push S" (i + 1) % 100000
+}' | check 1 "Unbounded: a loop adds 100000 MB each time it's repeated."
+[ "$(grep -c '^  S[0-9]*  *1 MB$' report.txt)" = 100000 ]
+[ "$(grep -c ' never returns$' report.txt)" = 100000 ]
+
+# README.md's busy app: 100,000 screens with five taps and one `on` each. They replace one another
+# from all over the app, so each of them can return all of eight results.
+awk 'BEGIN {
+  print "screen Home 1 MB\ntap open -> push S0\non r7 -> push Big\nscreen Big 500 MB"
+  for (i = 0; i < 100000; i++) {
+    print "screen S" i " 2 MB\ntap next -> replace S" (i + 1) % 100000
+    for (t = 2; t <= 4; t++) print "tap t" t " -> replace S" (i * t * 7919 + t * t) % 100000
+    print "tap done -> return r" i % 8 "\non r" i % 8 " -> home"
+  }
+}' | check 0 "Bounded: the stack holds at most 501 MB."
+grep -qx '  S0 returns r0, r1, r2, r3, r4, r5, r6, r7' report.txt
+[ "$(grep -c ' never receives r' report.txt)" = 100000 ]  # since none of them pushes
