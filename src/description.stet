@@ -77,6 +77,7 @@ fn assemble(statements: [Statement]) -> App {
   var draft = Draft { ids: number_screens(statements) }
   spec ids = draft.ids
   for index, statement in statements {
+    // The draft has all that the lines so far say, and nothing else.
     invariant identical(draft.ids, ids) and has_read(draft, lines[..index])
 
     spec before = draft

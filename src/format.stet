@@ -137,7 +137,6 @@ pub proof fn no_action_is_dropped(lines: [Line], app: App, at: Int) {
       key == cause(lines[at].rest) and spells(names, effect(lines[at].rest), action)
     }
 
-  prove is_understood(lines, at)
   line_is_given(lines, at)
   prove is_screen(names, lines, owner, app.screens[owner])
 }
