@@ -106,6 +106,29 @@ test "a peak may need no taps, and a name can't send escapes to the terminal" wi
   })
 }
 
+test "a loop's titles, labels and results can't send escapes either" with scenarios {
+  stdout = """
+    Unbounded: a loop adds 1 MB each time it's repeated.
+
+    Taps from launch:
+      (none)
+
+    Then repeat:
+      1. On A\u{fffd}c, tap x\u{fffd}
+
+    Left beneath A\u{fffd}c each time:
+      A\u{fffd}c  1 MB
+
+    How each nested flow can return:
+      A\u{fffd}c returns r\u{fffd}
+
+    """
+  input = "screen A\u{1b}c 1 MB\ntap x\u{7} -> push A\u{1b}c\ntap y -> return r\u{9b}"
+  with_tool(() => {
+    expect run_command("", input: input) == CommandResult { exit_code: 1, stdout }
+  })
+}
+
 fn trouble(message: Str) -> CommandResult {
   CommandResult { exit_code: 2, stderr: "screenstack: {message}\n" }
 }
