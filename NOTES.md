@@ -17,14 +17,17 @@
 4. Returning always reveals the screen directly beneath.
 5. Every valid description gets an answer, without listing every possible stack.
 6. A description with a mistake in it is refused, with the line, and never analyzed in part.
+7. The app that's analyzed is the one I wrote: no line is dropped or misread, and nothing is added.
+8. An analysis exits with 0 or 1 only if the whole report was written, and then it agrees with the verdict.
 
 ## Other rules
 - A cost is a whole number of kilobytes, from 1 KB to 1,000,000 MB. Any other is refused, not rounded.
 - Names, labels and results are case-sensitive. A label can't contain `#` or `->`.
 - A screen, a `start` or a `home` can't be given twice, nor a label or a result twice on one screen.
-- A line ends at LF, CR LF or CR. A soft line break inside a comment (VT, FF, U+0085, U+2028 or U+2029)
-  is refused, since in some editors the text after it looks like a statement.
-- Only the first mistake in a description is reported, but a byte that isn't UTF-8 goes before any other.
+- A line ends at LF, CR LF or CR. A soft line break inside a comment (VT, FF, U+0085, U+2028 or
+  U+2029) is refused, since in some editors the text after it looks like a statement.
+- Only the first mistake in a description is reported, but a byte that isn't UTF-8 goes before
+  any other.
 - A result that the screen beneath has no `on` for is dropped. No `on` reacts to a plain `return`.
 - Going home always leaves a fresh home screen, even if there was none on the stack.
 - Of several growing loops, one is reported: the one whose push is the fewest taps from launch.

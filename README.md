@@ -78,8 +78,8 @@ Nested flows can need more taps than could ever be printed. So a stretch of over
 more than once is listed once, as "Part 1", and a step then says "do part 1".
 
 ## Time and memory
-Both grow with the number of actions times the number of results that a flow can return. These were
-measured on one machine, and test/large.sh runs the first two.
+Both grow with the number of actions times the number of results that a flow can return. These are
+rough measurements, and test/large.sh runs the first two.
 
 | App | Time | Memory |
 |-|-|-|
@@ -88,11 +88,20 @@ measured on one machine, and test/large.sh runs the first two.
 | 1,000 screens that can each return 1,000 results | up to 1 s | up to 250 MB |
 
 ## What's proved
-src/navigation.stet defines what taps do to a real stack, and the proofs are about that definition.
-In it, returning is proved to reveal the screen directly beneath.
+The proofs are about two definitions. src/format.stet says what a description's text means, and
+src/navigation.stet says what taps do to a real stack. In the second, returning is proved to reveal
+the screen directly beneath.
 
-The searches aren't proved. Instead their answer is **checked on every run**, and the program stops
-with a panic if a check fails. It's proved that an answer which passes has these properties:
+**Reading.** If a description is accepted, the app that's analyzed is the one that was written:
+- Every line is blank, a comment or a statement, so none is skipped.
+- Each `screen` line gives one screen, with that name and cost, and no two share a name.
+- Each `tap` and `on` line gives that action to the nearest screen above it, and a screen has no others.
+- The start and home screens are the ones that are named, or else the defaults.
+
+The definition leaves it to Stet's library to split lines and words, and to read a cost's digits.
+
+**The answer.** The searches aren't proved. Instead their answer is **checked on every run**, and the
+program stops with a panic if a check fails. It's proved of an answer which passes that:
 - The peak's taps can all be made from launch, and they produce the peak's stack, whose screens'
   costs add up to the peak.
 - No taps, however many, make a heavier stack.
@@ -101,9 +110,19 @@ with a panic if a check fails. It's proved that an answer which passes has these
 
 Splitting a route into single taps and parts is proved to keep the same taps in the same order.
 
+**The command.** Apart from its help, all that it writes to standard output is one report, made from
+the answer for the whole of its input. Once it has begun to read, it exits with 0 only if the stack is
+bounded and with 1 only if a loop grows it forever, and with neither unless the report was written.
+The proofs stop at the report's text.
+
 ## What's only tested
-- That every app gets an answer, that the taps to the peak are the fewest, and that each flow's list
-  of returns is exact. These are compared with a model phone that lists stacks, on thousands of small
-  apps, and test/large.sh runs very large ones.
-- Reading the description, and refusing its mistakes.
-- The report's text. Tests read the printed taps back, and make them on the model phone.
+Most of these are compared with a model phone that lists stacks, on thousands of generated apps of up
+to nine screens.
+- That every app gets an answer. This is also tried on apps of 60 screens, and test/large.sh runs very
+  large ones.
+- That the taps to the peak are the fewest, and that the reported loop is the nearest.
+- The report's text. Tests make its printed taps on the phone, and compare the headline, the heaviest
+  stack and the screens left beneath a loop with what they get.
+- That the flows' returns and "Not counted" list just what the phone finds.
+- That a valid description is accepted, and that a refusal names the right line and problem. Generated
+  apps are written out in varied layouts and read back, with and without planted mistakes.
