@@ -109,6 +109,23 @@ test "a comment can't hide a statement behind a soft line break" {
   expect mistake("# page one\u{c}\n\u{c}\nscreen A 1 MB") == "accepted"
 }
 
+// This app grows forever if Pin's result is the one that Pay waits for.
+fn pay_and_pin(awaited: Str, returned: Str) -> Text {
+  """
+    screen Pay 1 MB
+      tap Send -> push Pin
+      on {awaited} -> push Pay
+    screen Pin 1 MB
+      tap Enter -> return {returned} # the PIN is right
+    """
+}
+
+test "a result can't miss its `on` by a difference that nobody can see" {
+  (plain, odd) = each(("ok", "ok\u{a0}"), ("ok", "\u{200b}ok"), ("re\u{e7}u", "rec\u{327}u"))
+  expect parse(pay_and_pin(plain, odd)) fails Mistake { line: 5, .. }
+  expect parse(pay_and_pin(odd, plain)) fails Mistake { line: 5, .. }
+}
+
 test "a damaged description is refused, or names only screens that exist" (at: u16, byte: u8?) {
   var bytes = copy payments.bytes
   index = Int(at) % bytes.size
