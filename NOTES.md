@@ -24,6 +24,9 @@
 - A cost is a whole number of kilobytes, from 1 KB to 1,000,000 MB. Any other is refused, not rounded.
 - Names, labels and results are case-sensitive. A label can't contain `#` or `->`.
 - A screen, a `start` or a `home` can't be given twice, nor a label or a result twice on one screen.
+- Two screen names, two results anywhere in the app, or two labels on one screen are refused if they
+  differ only in what can't be seen: control and zero-width characters, the kind of space, a space at
+  either end, or how an accent was typed. So is a name, a label or a result with nothing to see.
 - A line ends at LF, CR LF or CR. A soft line break inside a comment (VT, FF, U+0085, U+2028 or
   U+2029) is refused, since in some editors the text after it looks like a statement.
 - Only the first mistake in a description is reported, but a byte that isn't UTF-8 goes before

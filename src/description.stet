@@ -4,6 +4,7 @@ import ./format {
   Line, after_first_word, cause, effect, first_word, given, given_on, is_named, spells,
 }
 import ./memory
+import ./spellings { Sighting, Spellings, spell_out }
 
 part proofs/description
 
@@ -20,6 +21,8 @@ pub type Problem =
   | unknown_screen(Text)
   | outside_screen
   | repeated(Text)
+  | invisible(Text)
+  | lookalike(Text, Sighting)
   | no_screens
 
 pub fn Problem.message(self) -> Text {
@@ -34,6 +37,11 @@ pub fn Problem.message(self) -> Text {
     :unknown_screen(name) => "there is no screen named \"{name}\""
     :outside_screen => "an action has to come after its screen"
     :repeated(what) => "\"{what}\" is given twice"
+    :invisible(word) => "\"{spell_out(word)}\" has no character that can be seen"
+    :lookalike(word, earlier) => {
+      other = "\"{spell_out(earlier.word)}\" on line {earlier.line}"
+      "\"{spell_out(word)}\" looks like {other}, but is spelled differently"
+    }
     :no_screens => "there are no screens"
   }
 }
@@ -48,6 +56,9 @@ type Draft {
   screens: List<Screen> = [],
   start: ScreenId? = none,
   home: ScreenId? = none,
+  names: Spellings = Spellings(),
+  results: Spellings = Spellings(),
+  labels: Spellings = Spellings(),  // only those of the screen last named
 }
   claim is_numbered(@ids)
 
@@ -81,7 +92,7 @@ fn assemble(statements: [Statement]) -> App {
     invariant identical(draft.ids, ids) and has_read(draft, lines[..index])
 
     spec before = draft
-    draft.add(statement) catch problem { fail Mistake { line: index + 1, problem } }
+    draft.add(statement, index + 1) catch problem { fail Mistake { line: index + 1, problem } }
     proof one_more_line(before, draft, lines, index)
   }
 
@@ -132,16 +143,16 @@ fn number_screens(statements: [Statement]) -> Map<Text, ScreenId> {
   ids
 }
 
-fn Draft.add(edit self, statement: Statement) {
+fn Draft.add(edit self, statement: Statement, line: Int) {
   claim if succeeds { takes_in(old self, self, as_line(statement)) }
   claim identical(@ids, old @ids)
 
   if statement.comment.trim_end().chars.any(c => is_soft_break(c)) { fail Problem.break_in_comment }
   match statement.keyword {
     "" => {}
-    "screen" => @add_screen(statement.rest)
-    "tap" => @add_tap(statement.rest)
-    "on" => @add_handler(statement.rest)
+    "screen" => @add_screen(statement.rest, line)
+    "tap" => @add_tap(statement.rest, line)
+    "on" => @add_handler(statement.rest, line)
     "start" => {
       if @start is not none { fail Problem.repeated("start") }
       @start = @find_screen(statement.rest)
@@ -154,35 +165,53 @@ fn Draft.add(edit self, statement: Statement) {
   }
 }
 
-fn Draft.add_screen(edit self, text: Str) {
-  claim identical(self, Draft { ..old self, screens: @screens })
+fn Draft.add_screen(edit self, text: Str, line: Int) {
+  claim identical(@ids, old @ids) and @start == old @start and @home == old @home
   claim if succeeds { adds_screen(@ids, old @screens, @screens, text) }
 
   (name, amount) = split_first_word(text)
   if @find_screen(name) < @screens.size { fail Problem.repeated("screen {name}") }
   cost = memory.parse_cost(amount) else fail Problem.bad_cost
+  check_spelling(edit @names, name, line)
+  @labels = Spellings()
   @screens.push(Screen { name, cost })
 }
 
-fn Draft.add_tap(edit self, text: Str) {
-  claim identical(self, Draft { ..old self, screens: @screens })
+fn Draft.add_tap(edit self, text: Str, line: Int) {
+  claim identical(@ids, old @ids) and @start == old @start and @home == old @home
   claim if succeeds { adds_tap(@ids, old @screens, @screens, text) }
 
   (label, action) = @parse_trigger(text)
   edit screen = @screens.last() else fail Problem.outside_screen
   if screen.taps.has(label) { fail Problem.repeated("tap {label}") }
+  check_spelling(edit @labels, label, line)
+  check_returned(edit @results, action, line)
   screen.taps[label] = action
 }
 
-fn Draft.add_handler(edit self, text: Str) {
-  claim identical(self, Draft { ..old self, screens: @screens })
+fn Draft.add_handler(edit self, text: Str, line: Int) {
+  claim identical(@ids, old @ids) and @start == old @start and @home == old @home
   claim if succeeds { adds_handler(@ids, old @screens, @screens, text) }
 
   (trigger, action) = @parse_trigger(text)
   result = parse_name(trigger)
   edit screen = @screens.last() else fail Problem.outside_screen
   if screen.handlers.has(result) { fail Problem.repeated("on {result}") }
+  check_spelling(edit @results, result, line)
+  check_returned(edit @results, action, line)
   screen.handlers[result] = action
+}
+
+// A result that only looked like its `on` would never arrive, which could hide a loop.
+fn check_spelling(edit seen: Spellings, word: Str, line: Int) {
+  if spellings.is_invisible(word) { fail Problem.invisible(word) }
+  if seen.add(word, line) is some(earlier) { fail Problem.lookalike(word, earlier) }
+}
+
+fn check_returned(edit results: Spellings, action: Action, line: Int) {
+  if action is :back(result) and not result.is_empty() {
+    check_spelling(edit results, result, line)
+  }
 }
 
 // Reads "TRIGGER -> ACTION".

@@ -126,6 +126,18 @@ test "a result can't miss its `on` by a difference that nobody can see" {
   expect parse(pay_and_pin(odd, plain)) fails Mistake { line: 5, .. }
 }
 
+test "a refusal shows the characters that can't be seen" {
+  expect mistake(pay_and_pin("ok", "ok\u{a0}"))
+    == `5: "ok<U+00A0>" looks like "ok" on line 3, but is spelled differently`
+  expect mistake(pay_and_pin("ok", "\u{200b}")) == `5: "<U+200B>" has no character that can be seen`
+}
+
+test "words may look alike where one couldn't be taken for the other" {
+  expect parse("screen A 1 MB\ntap Go -> home\nscreen B 1 MB\ntap Go\u{a0} -> home") succeeds
+  expect parse("screen ok\u{200b} 1 MB\ntap ok\u{a0} -> return ok") succeeds
+  expect parse(pay_and_pin("re\u{e7}u", each("Re\u{e7}u", "recu", "re\u{a0}\u{e7}u"))) succeeds
+}
+
 test "a damaged description is refused, or names only screens that exist" (at: u16, byte: u8?) {
   var bytes = copy payments.bytes
   index = Int(at) % bytes.size
