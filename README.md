@@ -111,9 +111,9 @@ program stops with a panic if a check fails. It's proved of an answer which pass
 Splitting a route into single taps and parts is proved to keep the same taps in the same order.
 
 **The command.** Apart from its help, all that it writes to standard output is one report, made from
-the answer for the whole of its input. Once it has begun to read, it exits with 0 only if the stack is
-bounded and with 1 only if a loop grows it forever, and with neither unless the report was written.
-The proofs stop at the report's text.
+the answer for the whole of its input. Given a valid command line that doesn't ask for help, it exits
+with 0 only if the stack is bounded and with 1 only if a loop grows it forever, and with neither unless
+the report was written. The proofs stop at the report's text.
 
 ## What's only tested
 Most of these are compared with a model phone that lists stacks, on thousands of generated apps of up

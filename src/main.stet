@@ -35,8 +35,8 @@ fn main() -> u8 {
     }
   }
 
-  // A script can trust the exit code. Before any input is read, --help also exits with 0.
-  claim not io.Reader.read_all called
+  // A script can trust the exit code. Only --help exits with 0 and no verdict.
+  claim (not io.Reader.read_all called and any cli.report returned code { result == code })
     or result == 2
     or (io.write_stdout returned _ and any analyze(described) returned found {
       match found.verdict {
@@ -47,6 +47,11 @@ fn main() -> u8 {
     })
 
   claim never uses Console except [cli.read, cli.report, io.write_stdout]
+
+  // The input is read whole, so no part of it can be taken before the rest is analyzed.
+  claim never uses Stdin except [io.reader_or_stdin, io.Reader.read_all]
+  claim never uses files except [io.reader_or_stdin, io.Reader.read_all]
+  claim io.Reader.read_all.calls.size <= 1 and io.reader_or_stdin.calls.size <= 1
   claim analyze.calls.size <= 1 and io.write_stdout.calls.size <= 1
 
   options = cli.read<Options>("screenstack") catch e { return cli.report(e) }
