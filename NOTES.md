@@ -1,6 +1,12 @@
 # Notes
 
 ## Open questions about the spec
+- **Should an `on` that never fires fail the run?** Today it's only listed under "Not counted". So an
+  app whose loop is hidden by a misspelled result is called bounded, and a script sees exit code 0.
+  Refusing it, or a code of its own, would catch that, but would also stop half-written descriptions.
+- **Does any real flow have thousands of different results?** We assume not. Every screen's results
+  are kept, so a chain of 4,000 screens with one result each takes 1.4 GB, and twice as many would take
+  four times that. Rule 5 holds only while that fits in memory. Avoiding it needs another kind of summary.
 - **Does a flow return with a result?** The spec speaks of "how each nested flow can return". We take
   that to mean that a screen may return a named result, and that the screen beneath may react to it.
 - **What if the bottom screen returns?** There's nothing beneath to reveal, so the app closes.
@@ -22,6 +28,7 @@
 
 ## Other rules
 - A cost is a whole number of kilobytes, from 1 KB to 1,000,000 MB. Any other is refused, not rounded.
+  Only an amount in MB may have a decimal point or an exponent, so `1e3 MB` is fine and `800.0 KB` isn't.
 - Names, labels and results are case-sensitive. A label can't contain `#` or `->`.
 - A screen, a `start` or a `home` can't be given twice, nor a label or a result twice on one screen.
 - Two screen names, two results anywhere in the app, or two labels on one screen are refused if they
@@ -35,4 +42,5 @@
 - Going home always leaves a fresh home screen, even if there was none on the stack.
 - Of several growing loops, one is reported: the one whose push is the fewest taps from launch.
 - Routes of 2^63 - 1 taps or more count as equally long, so the one listed may not be the shortest.
-- Control characters in names and labels are printed as U+FFFD in a report.
+- Control characters and direction marks in names, labels and results are printed as U+FFFD in a
+  report, but a table of screens leaves out U+200E, U+200F and U+061C.

@@ -9,7 +9,8 @@ depending on its taps and results (see [Time and memory](#time-and-memory)).
     tmp/main examples/payments.nav
 
 With no file, or with `-`, it reads standard input. It exits with 0 if the stack is bounded, with 1
-if it isn't, and with 2 for a mistake in the description or any other trouble.
+if it isn't, and with 2 for a mistake in the description or trouble with a file. Any other code means
+that it crashed or ran out of memory.
 
 ## Describing an app
 This is examples/pay-again.nav:
@@ -72,20 +73,23 @@ optional. Give a button that can go two ways a tap for each, such as `Pay (appro
 
 With `tap Pay again -> replace Amount` it's bounded, and the report gives the heaviest stack instead.
 Screens that are never shown and results that never arrive are listed under "Not counted". Look there
-for a misspelled result, which can make the peak too low.
+for a misspelled result, which can make the peak too low or hide a loop. The exit code doesn't warn of it.
 
 Nested flows can need more taps than could ever be printed. So a stretch of over 20 taps that's needed
 more than once is listed once, as "Part 1", and a step then says "do part 1".
 
 ## Time and memory
-Both grow with the number of actions times the number of results that a flow can return. These are
-rough measurements, and test/large.sh runs the first two.
+Both grow with the number of actions times the number of results that a flow can return, so a flow with
+thousands of results is costly even in a short description. These are rough measurements, and
+test/large.sh runs the first two.
 
 | App | Time | Memory |
 |-|-|-|
 | 100,000 screens in a chain, with one tap and one `on` each, and one result | 0.2 s | 110 MB |
 | 100,000 screens that lead all over the app, with five taps and one `on` each, and eight results | 3 to 4.5 s | 330 MB |
-| 1,000 screens that can each return 1,000 results | up to 1 s | up to 250 MB |
+| 1,000 screens that can each return 1,000 results, with two taps each | 0.4 s | 170 MB |
+| The same, with 21 taps each | 9 s | 730 MB |
+| 4,000 screens that replace one another in a chain, each with a result of its own | 4 s | 1,400 MB |
 
 ## What's proved
 The proofs are about two definitions. src/format.stet says what a description's text means, and
@@ -98,7 +102,8 @@ the screen directly beneath.
 - Each `tap` and `on` line gives that action to the nearest screen above it, and a screen has no others.
 - The start and home screens are the ones that are named, or else the defaults.
 
-The definition leaves it to Stet's library to split lines and words, and to read a cost's digits.
+The definition leaves it to Stet's library to split lines and words, and to read a cost's digits. That
+1 MB is 1,000 KB is only tested.
 
 **The answer.** The searches aren't proved. Instead their answer is **checked on every run**, and the
 program stops with a panic if a check fails. It's proved of an answer which passes that:
@@ -126,3 +131,4 @@ to nine screens.
 - That the flows' returns and "Not counted" list just what the phone finds.
 - That a valid description is accepted, and that a refusal names the right line and problem. Generated
   apps are written out in varied layouts and read back, with and without planted mistakes.
+- That two words which differ only in characters that can't be seen are refused.
