@@ -69,6 +69,34 @@ test "an unbounded app gets a loop, and exits with 1" with scenarios {
   })
 }
 
+test "a leak that's hidden by a misspelled result doesn't pass" with scenarios {
+  stdout = """
+    Unsure: the stack holds at most 20.8 MB as written, but a result never arrives.
+
+    Heaviest stack, bottom first:
+      Home     14 MB
+      Amount    6 MB
+      Pin     0.8 MB
+
+    Taps from launch:
+      1. On Home, tap Send money
+      2. On Amount, tap Pay
+
+    How each nested flow can return:
+      Amount never returns
+      Pin returns OK
+
+    Not counted:
+      Amount never receives ok
+      Receipt is never shown
+
+    """
+  with_tool(() => {
+    scenarios.write_file("pay-again.nav", pay_again.replace("return ok", "return OK"))
+    expect run_command("pay-again.nav") == CommandResult { exit_code: 3, stdout }
+  })
+}
+
 test "what a misspelled result leaves out is listed" with scenarios {
   input = """
     screen Home 1 MB
