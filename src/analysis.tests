@@ -1,3 +1,5 @@
+import random
+import ./app { Action }
 import ./description
 import ./labels { labels }
 import ./phone { Phone, Shape, explore, sample_app }
@@ -110,4 +112,40 @@ test "the taps build the peak on a phone, which finds no heavier stack and no sh
 
 test "the same holds for any seed" (shape: Shape, seed: u32) {
   check_against_phone(sample_app(shape, seed))
+}
+
+// The same app, with a result drawn afresh for each `return` and each `on`.
+fn respell(edit rng: random.Rng, take app: App) -> App {
+  for edit screen in app.screens {
+    for _, edit action in screen.taps { respell_return(edit rng, edit action) }
+    var reactions = screen.handlers.values()
+    screen.handlers.clear()
+    for at, result in rng.sample(spellings, reactions.size) {
+      respell_return(edit rng, edit reactions[at])
+      screen.handlers[result] = reactions[at]
+    }
+  }
+
+  app
+}
+
+fn respell_return(edit rng: random.Rng, edit action: Action) {
+  if action is :back(_) { action = :back(spellings[rng.below(spellings.size)]) }
+}
+
+const spellings: List<Text> = ["yes", "no", "later"]
+
+test "if an app is called bounded, a phone finds no heavier stack however it's respelled" {
+  shape = each(Shape.all)
+  for seed in 0..5000 {
+    app = sample_app(shape, seed)
+    :bounded(peak) = analyze(app).verdict else continue
+    var rng = random.new(seed)
+    for _ in 0..5 {
+      meant = respell(edit rng, app)
+      for phone, _ in explore(meant, meant.start, meant.screens.size + 1) {
+        expect phone.weight(meant) <= peak.kilobytes
+      }
+    }
+  }
 }

@@ -8,6 +8,7 @@ import ./description
 import ./format
 import ./loops
 import ./report
+import ./respellings
 
 const exit_bounded = 0
 const exit_unbounded = 1
@@ -40,7 +41,9 @@ fn main() -> u8 {
     or result == 2
     or (io.write_stdout returned _ and any analyze(described) returned found {
       match found.verdict {
-        :bounded(peak) => result == 0 and ceiling.is_never_exceeded(described, peak.kilobytes)
+        :bounded(peak) => result == 0
+          and ceiling.is_never_exceeded(described, peak.kilobytes)
+          and respellings.never_exceed(described, peak.kilobytes)
         :unbounded(growing) =>
           result == 1 and loops.grows_forever(described, found.survey.summaries.moves, growing)
       }
