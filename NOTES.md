@@ -1,9 +1,6 @@
 # Notes
 
 ## Open questions about the spec
-- **Should an `on` that never fires fail the run?** Today it's only listed under "Not counted". So an
-  app whose loop is hidden by a misspelled result is called bounded, and a script sees exit code 0.
-  Refusing it, or a code of its own, would catch that, but would also stop half-written descriptions.
 - **Does any real flow have thousands of different results?** We assume not. Every screen's results
   are kept, so a chain of 4,000 screens with one result each takes 1.4 GB, and twice as many would take
   four times that. Rule 5 holds only while that fits in memory. Avoiding it needs another kind of summary.
@@ -24,7 +21,12 @@
 5. Every valid description gets an answer, without listing every possible stack.
 6. A description with a mistake in it is refused, with the line, and never analyzed in part.
 7. The app that's analyzed is the one I wrote: no line is dropped or misread, and nothing is added.
-8. An analysis exits with 0 or 1 only if the whole report was written, and then it agrees with the verdict.
+8. An analysis exits with 0, 1 or 3 only if the whole report was written, and then it agrees with the
+   verdict.
+9. If it exits with 0, no misspelled result is hiding anything: however I respell the results on my
+   `return` and `on` lines, no taps make a stack heavier than the reported peak.
+10. It says "Unsure" and exits with 3 only if the stack is bounded as written, and some screen that I
+    can reach has an `on` that no taps can fire.
 
 ## Other rules
 - A cost is a whole number of kilobytes, from 1 KB to 1,000,000 MB. Any other is refused, not rounded.

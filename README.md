@@ -9,8 +9,9 @@ depending on its taps and results (see [Time and memory](#time-and-memory)).
     tmp/main examples/payments.nav
 
 With no file, or with `-`, it reads standard input. It exits with 0 if the stack is bounded, with 1
-if it isn't, and with 2 for a mistake in the description or trouble with a file. Any other code means
-that it crashed or ran out of memory.
+if it isn't, with 2 for a mistake in the description or trouble with a file, and with 3 if it's
+[unsure](#when-its-unsure) because a result never arrives. Any other code means that it crashed or ran
+out of memory.
 
 ## Describing an app
 This is examples/pay-again.nav:
@@ -72,11 +73,30 @@ optional. Give a button that can go two ways a tap for each, such as `Pay (appro
       Pin returns ok
 
 With `tap Pay again -> replace Amount` it's bounded, and the report gives the heaviest stack instead.
-Screens that are never shown and results that never arrive are listed under "Not counted". Look there
-for a misspelled result, which can make the peak too low or hide a loop. The exit code doesn't warn of it.
+Screens that are never shown and results that never arrive are listed under "Not counted".
 
 Nested flows can need more taps than could ever be printed. So a stretch of over 20 taps that's needed
 more than once is listed once, as "Part 1", and a step then says "do part 1".
+
+## When it's unsure
+A misspelled result can make the peak too low or hide a loop. So if the stack is bounded, but a screen
+that can be shown has an `on` that never fires, the exit code is 3. With `return OK` for `return ok` in
+the example, the report begins and ends like this:
+
+    Unsure: the stack holds at most 20.8 MB as written, but a result never arrives.
+    ...
+    Not counted:
+      Amount never receives ok
+      Receipt is never shown
+
+To clear it, deal with each "never receives" line in one of these ways, and run it again:
+- Spell the result the same way on the `return` and on the `on`.
+- Add the `return` that's missing, or the `push` that opens its flow.
+- Move the `on` to the screen that pushes that flow, since only the screen directly beneath gets a result.
+- Remove the `on`, or comment it out, if the app really never gets that result.
+
+A screen that's never shown, an `on` on such a screen, and a result that no `on` waits for cause no
+doubt. A growing loop exits with 1 whatever else is misspelled.
 
 ## Time and memory
 Both grow with the number of actions times the number of results that a flow can return, so a flow with
@@ -110,6 +130,7 @@ program stops with a panic if a check fails. It's proved of an answer which pass
 - The peak's taps can all be made from launch, and they produce the peak's stack, whose screens'
   costs add up to the peak.
 - No taps, however many, make a heavier stack.
+- If it's called bounded, that stays so however the results on `return` and `on` lines are respelled.
 - A loop can be reached from launch and repeated any number of times. Each repetition leaves the same
   screens behind, and adds the same amount of memory, which is more than none.
 
@@ -117,8 +138,9 @@ Splitting a route into single taps and parts is proved to keep the same taps in 
 
 **The command.** Apart from its help, all that it writes to standard output is one report, made from
 the answer for the whole of its input. Given a valid command line that doesn't ask for help, it exits
-with 0 only if the stack is bounded and with 1 only if a loop grows it forever, and with neither unless
-the report was written. The proofs stop at the report's text.
+with 0 only if the stack is bounded however its results are respelled, with 1 only if a loop grows it
+forever, and with 3 only if it's bounded as written. It exits with none of those unless the report was
+written. The proofs stop at the report's text.
 
 ## What's only tested
 Most of these are compared with a model phone that lists stacks, on thousands of generated apps of up

@@ -1,20 +1,27 @@
 // Decides whether an app's stack is bounded.
 import ./app { App }
 import ./ceiling { Evidence }
+import ./doubts
 import ./loops { Loop }
 import ./peaks { Peak }
 import ./replay
+import ./respellings
 import ./survey { Survey }
 
-pub type Verdict = bounded(Peak) | unbounded(Loop)
+pub type Verdict =
+  | bounded(Peak)
+  | unsure(Peak)  // bounded as written, but a result never arrives
+  | unbounded(Loop)
 
 pub data Analysis { survey: Survey, verdict: Verdict }
 
 pub fn analyze(app: App) -> Analysis {
-  claim if result.verdict is :bounded(peak) {
+  claim if result.verdict is :bounded(peak) | :unsure(peak) {
     peaks.is_produced(app, result.survey.summaries.moves, peak)
       and ceiling.is_never_exceeded(app, peak.kilobytes)
   }
+
+  claim if result.verdict is :bounded(peak) { respellings.never_exceed(app, peak.kilobytes) }
 
   claim if result.verdict is :unbounded(found) {
     loops.grows_forever(app, result.survey.summaries.moves, found)
@@ -30,5 +37,8 @@ pub fn analyze(app: App) -> Analysis {
   peak = peaks.find(app, survey, beneath)
   evidence = Evidence { summaries: survey.summaries.by_screen, beneath }
   if not ceiling.check(app, evidence, peak.kilobytes) { panic("no stack is heavier than the peak") }
+  if doubts.has_cause(app, survey) { return Analysis { survey, verdict: :unsure(peak) } }
+
+  if not respellings.check(app, beneath, peak.kilobytes) { panic("no spelling hides a stack") }
   Analysis { survey, verdict: :bounded(peak) }
 }

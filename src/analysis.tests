@@ -2,13 +2,13 @@ import random
 import ./app { Action }
 import ./description
 import ./labels { labels }
-import ./phone { Phone, Shape, explore, sample_app }
+import ./phone { Phone, Shape, ample_depth, events_from, explore, sample_app }
 
 // The peak as "kilobytes: stack, by taps".
 fn peak_of(text: Str) -> Text {
   app = description.parse(text)
   analysis = analyze(app)
-  :bounded(peak) = analysis.verdict else return "unbounded"
+  (:bounded(peak) | :unsure(peak)) = analysis.verdict else return "unbounded"
   names = peak.stack.map(screen => app.screens[screen].name).join(" ")
   "{peak.kilobytes}: {names}, by {labels(analysis.survey.summaries.moves, peak.route).join(" ")}"
 }
@@ -93,7 +93,7 @@ test "of two stacks that tie, the nearer one is reported" {
 
 fn check_against_phone(app: App) {
   analysis = analyze(app)
-  :bounded(peak) = analysis.verdict else return  // loops.tests checks the other verdict.
+  (:bounded(peak) | :unsure(peak)) = analysis.verdict else return  // loops.tests checks the rest.
   taps = labels(analysis.survey.summaries.moves, peak.route)
   var phone = Phone { stack: [app.start] }
   phone.tap_all(app, taps)
@@ -135,17 +135,37 @@ fn respell_return(edit rng: random.Rng, edit action: Action) {
 
 const spellings: List<Text> = ["yes", "no", "later"]
 
-test "if an app is called bounded, a phone finds no heavier stack however it's respelled" {
-  shape = each(Shape.all)
-  for seed in 0..5000 {
-    app = sample_app(shape, seed)
-    :bounded(peak) = analyze(app).verdict else continue
-    var rng = random.new(seed)
-    for _ in 0..5 {
-      meant = respell(edit rng, app)
-      for phone, _ in explore(meant, meant.start, meant.screens.size + 1) {
-        expect phone.weight(meant) <= peak.kilobytes
-      }
+fn check_respellings(app: App, seed: Int) {
+  :bounded(peak) = analyze(app).verdict else return
+  var rng = random.new(seed)
+  for _ in 0..5 {
+    meant = respell(edit rng, app)
+    for phone, _ in explore(meant, meant.start, meant.screens.size + 1) {
+      expect phone.weight(meant) <= peak.kilobytes
     }
   }
+}
+
+test "if an app is called bounded, a phone finds no heavier stack however it's respelled" {
+  shape = each(Shape.all)
+  for seed in 0..5000 { check_respellings(sample_app(shape, seed), seed) }
+}
+
+test "an unsure app is bounded once each `on` that a phone can't fire is removed" {
+  shape = each(Shape.all)
+  var unsure_count = 0
+  for seed in 0..2000 {
+    var app = sample_app(shape, seed)
+    :unsure(before) = analyze(app).verdict else continue
+    unsure_count += 1
+    events = events_from(app, explore(app, app.start, ample_depth))
+    for id, edit screen in app.screens {
+      screen.handlers.retain((result, _) => events.has(:received(id, result)))
+    }
+
+    expect analyze(app).verdict is :bounded(after) and after.kilobytes == before.kilobytes
+    check_respellings(app, seed)
+  }
+
+  expect unsure_count > 500
 }

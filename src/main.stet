@@ -13,9 +13,11 @@ import ./respellings
 const exit_bounded = 0
 const exit_unbounded = 1
 const exit_trouble = 2
+const exit_unsure = 3
 
 // Finds the heaviest back stack that an app can build, or a loop that grows it forever.
 // Exits with 0 if the stack is bounded, with 1 if it isn't, and with 2 for any trouble.
+// Exits with 3 if it's bounded as written, but an `on` never fires, so a result may be misspelled.
 data Options {
   file: cli.FileOrDash?,  // the app's description, or standard input if there's none
 }
@@ -44,6 +46,7 @@ fn main() -> u8 {
         :bounded(peak) => result == 0
           and ceiling.is_never_exceeded(described, peak.kilobytes)
           and respellings.never_exceed(described, peak.kilobytes)
+        :unsure(peak) => result == 3 and ceiling.is_never_exceeded(described, peak.kilobytes)
         :unbounded(growing) =>
           result == 1 and loops.grows_forever(described, found.survey.summaries.moves, growing)
       }
@@ -70,6 +73,7 @@ fn main() -> u8 {
 
   match analysis.verdict {
     :bounded(_) => exit_bounded
+    :unsure(_) => exit_unsure
     :unbounded(_) => exit_unbounded
   }
 }

@@ -97,6 +97,174 @@ test "a leak that's hidden by a misspelled result doesn't pass" with scenarios {
   })
 }
 
+test "the first line is the same if several results never arrive" with scenarios {
+  input = """
+    screen Home 10 MB
+      tap Sign in -> push Otp
+      tap Send -> push Amount
+      on ok -> home
+    screen Otp 2 MB
+      tap Enter -> return ok
+    screen Amount 6 MB
+      tap Pay -> push Pin
+      on ok -> push Amount
+      on wrong -> home
+    screen Pin 1 MB
+      tap Enter -> return \u{43e}k
+      tap Miss -> return wrnog
+    """
+  stdout = """
+    Unsure: the stack holds at most 17 MB as written, but a result never arrives.
+
+    Heaviest stack, bottom first:
+      Home    10 MB
+      Amount   6 MB
+      Pin      1 MB
+
+    Taps from launch:
+      1. On Home, tap Send
+      2. On Amount, tap Pay
+
+    How each nested flow can return:
+      Otp returns ok
+      Amount never returns
+      Pin returns wrnog, \u{43e}k
+
+    Not counted:
+      Amount never receives ok
+      Amount never receives wrong
+
+    """
+  with_tool(() => {
+    expect run_command("", input: input) == CommandResult { exit_code: 3, stdout }
+  })
+}
+
+test "a half-written description gets an answer, but doesn't pass" with scenarios {
+  input = """
+    screen Home 10 MB
+      on paid -> home
+    """
+  stdout = """
+    Unsure: the stack holds at most 10 MB as written, but a result never arrives.
+
+    Heaviest stack, bottom first:
+      Home  10 MB
+
+    Taps from launch:
+      (none)
+
+    Not counted:
+      Home never receives paid
+
+    """
+  with_tool(() => {
+    expect run_command("", input: input) == CommandResult { exit_code: 3, stdout }
+  })
+}
+
+test "a growing loop is reported even if a result never arrives" with scenarios {
+  input = """
+    screen Home 10 MB
+      tap Help -> push Help
+      on paid -> home
+    screen Help 3 MB
+      tap Related -> push Help
+    """
+  stdout = """
+    Unbounded: a loop adds 3 MB each time it's repeated.
+
+    Taps from launch:
+      1. On Home, tap Help
+
+    Then repeat:
+      1. On Help, tap Related
+
+    Left beneath Help each time:
+      Help  3 MB
+
+    How each nested flow can return:
+      Help never returns
+
+    Not counted:
+      Home never receives paid
+
+    """
+  with_tool(() => {
+    expect run_command("", input: input) == CommandResult { exit_code: 1, stdout }
+  })
+}
+
+test "an unseen screen, its `on` and a result that nothing waits for cause no doubt"
+    with scenarios {
+  input = """
+    screen Home 10 MB
+      tap Selfie -> push Camera
+    screen Camera 55 MB
+      tap Take -> return photo
+    screen Old 4 MB
+      on photo -> push Old
+    """
+  stdout = """
+    Bounded: the stack holds at most 65 MB.
+
+    Heaviest stack, bottom first:
+      Home    10 MB
+      Camera  55 MB
+
+    Taps from launch:
+      1. On Home, tap Selfie
+
+    How each nested flow can return:
+      Camera returns photo
+
+    Not counted:
+      Old is never shown
+
+    """
+  with_tool(() => {
+    expect run_command("", input: input) == CommandResult { stdout }
+  })
+}
+
+test "a result that arrives through a replace and a nested flow causes no doubt" with scenarios {
+  input = """
+    screen Home 10 MB
+      tap Send -> push Amount
+      on paid -> push Receipt
+    screen Amount 6 MB
+      tap Next -> replace Confirm
+    screen Confirm 8 MB
+      tap Pay -> push Pin
+      on ok -> return paid
+    screen Pin 1 MB
+      tap Enter -> return ok
+    screen Receipt 20 MB
+    """
+  stdout = """
+    Bounded: the stack holds at most 30 MB.
+
+    Heaviest stack, bottom first:
+      Home     10 MB
+      Receipt  20 MB
+
+    Taps from launch:
+      1. On Home, tap Send
+      2. On Amount, tap Next
+      3. On Confirm, tap Pay
+      4. On Pin, tap Enter
+
+    How each nested flow can return:
+      Amount returns paid
+      Pin returns ok
+      Receipt never returns
+
+    """
+  with_tool(() => {
+    expect run_command("", input: input) == CommandResult { stdout }
+  })
+}
+
 test "what a misspelled result leaves out is listed" with scenarios {
   input = """
     screen Home 1 MB
@@ -154,6 +322,12 @@ test "a loop's titles, labels and results can't send escapes either" with scenar
   input = "screen A\u{1b}c 1 MB\ntap x\u{7} -> push A\u{1b}c\ntap y -> return r\u{9b}"
   with_tool(() => {
     expect run_command("", input: input) == CommandResult { exit_code: 1, stdout }
+  })
+}
+
+test "the help gives the exit code for an unsure answer" with scenarios {
+  with_tool(() => {
+    expect run_command("--help").stdout.contains("Exits with 3 if")
   })
 }
 

@@ -15,7 +15,11 @@ data Section { title: Text, lines: List<Text> }
 pub fn write(app: App, analysis: Analysis) -> Text {
   moves = analysis.survey.summaries.moves
   var sections = match analysis.verdict {
-    :bounded(peak) => describe_peak(app, moves, peak)
+    :bounded(peak) => describe_peak(app, moves, peak, "Bounded: {describe_limit(peak)}.")
+    :unsure(peak) => {
+      headline = "Unsure: {describe_limit(peak)} as written, but a result never arrives."
+      describe_peak(app, moves, peak, headline)
+    }
     :unbounded(found) => describe_loop(app, moves, found)
   }
 
@@ -29,10 +33,12 @@ pub fn write(app: App, analysis: Analysis) -> Text {
   sections.map(each => each.text()).join("\n")
 }
 
-fn describe_peak(app: App, moves: [Move], peak: Peak) -> List<Section> {
+fn describe_limit(peak: Peak) -> Text { "the stack holds at most {memory.format(peak.kilobytes)}" }
+
+fn describe_peak(app: App, moves: [Move], peak: Peak, headline: Str) -> List<Section> {
   numbers = parts.choose(moves, peak.route)
   sections: List<Section> = [
-    section("Bounded: the stack holds at most {memory.format(peak.kilobytes)}.", []),
+    section(headline, []),
     section("Heaviest stack, bottom first:", stack_lines(app, peak.stack)),
     section("Taps from launch:", tap_lines(app, moves, peak.route, numbers)),
   ]
@@ -108,9 +114,8 @@ fn unused_lines(app: App, survey: Survey) -> List<Text> {
       continue
     }
 
-    received = survey.summaries.received_by(id)
-    for result, _ in screen.handlers {
-      if not received.has(result) { lines.push("{screen.name} never receives {result}") }
+    for result in survey.summaries.missed_by(app, id) {
+      lines.push("{screen.name} never receives {result}")
     }
   }
 

@@ -42,8 +42,15 @@ fn check_report(app: App) {
   var phone = Phone { stack: [app.start] }
   follow_steps(edit phone, app, report, "Taps from launch:")
 
-  if headline.starts_with("Bounded") {
-    expect headline == "Bounded: the stack holds at most {memory.format(phone.weight(app))}."
+  if not headline.starts_with("Unbounded") {
+    peak = memory.format(phone.weight(app))
+    expect headline
+      == if report.contains(" never receives ") {
+        "Unsure: the stack holds at most {peak} as written, but a result never arrives."
+      } else {
+        "Bounded: the stack holds at most {peak}."
+      }
+
     check_table(app, report, "Heaviest stack, bottom first:", phone.stack)
     return
   }
@@ -76,7 +83,7 @@ test "a larger app gets an answer too, and its printed taps give the printed num
   for seed in 0..500 {
     app = large_app(seed)
     check_report(app)
-    if analysis.analyze(app).verdict is :bounded(peak) and peak.stack.size > 5 {
+    if analysis.analyze(app).verdict is :bounded(peak) | :unsure(peak) and peak.stack.size > 5 {
       bounded_count += 1
     }
   }

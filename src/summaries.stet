@@ -18,13 +18,19 @@ pub fn Summary.can(self, action: Action) -> Bool {
 }
 
 // The results that can come back to a screen from the flows that it opens.
-pub fn Summaries.received_by(self, screen: ScreenId) -> Set<Result> {
+fn Summaries.received_by(self, screen: ScreenId) -> Set<Result> {
   var results = Set<Result>()
   for action, _ in @by_screen[screen].onward {
     if action is :push(target) { results.extend(@by_screen[target].returns.keys()) }
   }
 
   results
+}
+
+// The results that a screen has an `on` for, but that can't come back to it.
+pub fn Summaries.missed_by(self, app: App, screen: ScreenId) -> List<Result> {
+  received = @received_by(screen)
+  app.screens[screen].handlers.keys().filter(outcome => not received.has(outcome))
 }
 
 pub fn summarize(app: App) -> Summaries {

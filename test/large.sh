@@ -71,6 +71,6 @@ awk 'BEGIN {
     for (t = 2; t <= 4; t++) print "tap t" t " -> replace S" (i * t * 7919 + t * t) % 100000
     print "tap done -> return r" i % 8 "\non r" i % 8 " -> home"
   }
-}' | check 0 "Bounded: the stack holds at most 501 MB."
+}' | check 3 "Unsure: the stack holds at most 501 MB as written, but a result never arrives."
 grep -qx '  S0 returns r0, r1, r2, r3, r4, r5, r6, r7' report.txt
 [ "$(grep -c ' never receives r' report.txt)" = 100000 ]  # since none of them pushes

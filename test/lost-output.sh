@@ -5,9 +5,10 @@ if [ ! -w /dev/full ]; then
   exit 0
 fi
 
-for action in 'return' 'push A'; do
+# These are bounded, unbounded and unsure.
+for line in 'tap x -> return' 'tap x -> push A' 'on x -> home'; do
   code=0
-  printf 'screen A 1 MB\ntap x -> %s\n' "$action" | "$PROGRAM" > /dev/full 2> error.txt || code=$?
+  printf 'screen A 1 MB\n%s\n' "$line" | "$PROGRAM" > /dev/full 2> error.txt || code=$?
   if [ "$code" != 2 ] || ! grep -q '^screenstack: the report is incomplete' error.txt; then
     echo "expected 2 and a complaint, but got $code and \"$(cat error.txt)\"" >&2
     exit 1
