@@ -1,7 +1,7 @@
 // Checks that no taps can make a stack heavier than a limit. The summaries and the most that can be
 // beneath each screen serve as evidence: if no single action leads outside them, no taps do.
 import ./app { Action, App, Result, ScreenId }
-import ./navigation { after_taps, cost, handler, perform, tap_action, weight }
+import ./navigation { Taps, after_taps, cost, handler, perform, tap_action, weight }
 import ./summaries { Summary }
 
 part proofs/ceiling
@@ -9,7 +9,9 @@ part proofs/ceiling
 pub data Evidence { summaries: [Summary], beneath: [Int?] }
 
 pub spec fn is_never_exceeded(app: App, limit: Int) -> Bool {
-  every labels: List<Text> { weight(app, after_taps(app, [app.start], labels)) <= limit }
+  every taps: Taps {
+    weight(app, after_taps(app, [app.start], taps.labels)) <= limit
+  }
 }
 
 pub fn check(app: App, evidence: Evidence, limit: Int) -> Bool {
@@ -22,8 +24,10 @@ pub fn check(app: App, evidence: Evidence, limit: Int) -> Bool {
     if not check_screen(app, evidence, limit, screen) { return false }
   }
 
-  prove every labels: List<Text> { weight(app, after_taps(app, [app.start], labels)) <= limit } by {
-    taps_stay_covered(app, evidence, limit, labels)
+  prove every taps: Taps {
+    weight(app, after_taps(app, [app.start], taps.labels)) <= limit
+  } by {
+    taps_stay_covered(app, evidence, limit, taps.labels)
   }
 
   true

@@ -5,6 +5,9 @@
 // the top screen, and then stays so. Taps that leave anything on the stack were thus all possible.
 import ./app { Action, App }
 
+// Any number of taps. A claim about every `List` would leave out routes too long to hold in one.
+pub spec data Taps { labels: [Text] }
+
 pub spec fn tap_action(app: App, screen: Int, label: Str) -> Action? {
   if 0 <= screen < app.screens.size { app.screens[screen].taps.get(label) } else { none }
 }

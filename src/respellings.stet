@@ -3,7 +3,7 @@
 // fires.
 import ./app { Action, App, Screen, ScreenId }
 import ./ceiling { is_never_exceeded }
-import ./navigation { after_taps, cost, handler, perform, tap_action, weight }
+import ./navigation { Taps, after_taps, cost, handler, perform, tap_action, weight }
 
 part proofs/respellings
 

@@ -45,10 +45,10 @@ proof fn respelling_is_within(app: App, meant: App, beneath: [Int?], limit: Int)
     screen_stays_covered(app, meant, beneath, limit, id)
   }
 
-  prove every labels: List<Text> {
-    weight(meant, after_taps(meant, [meant.start], labels)) <= limit
+  prove every taps: Taps {
+    weight(meant, after_taps(meant, [meant.start], taps.labels)) <= limit
   } by {
-    taps_stay_covered(meant, beneath, limit, labels)
+    taps_stay_covered(meant, beneath, limit, taps.labels)
   }
 }
 
