@@ -131,6 +131,7 @@ program stops with a panic if a check fails. It's proved of an answer which pass
   costs add up to the peak.
 - No taps, however many, make a heavier stack.
 - If it's called bounded, that stays so however the results on `return` and `on` lines are respelled.
+- If it's called unsure, some screen that taps can reach has an `on` that no taps can fire.
 - A loop can be reached from launch and repeated any number of times. Each repetition leaves the same
   screens behind, and adds the same amount of memory, which is more than none.
 
@@ -139,8 +140,8 @@ Splitting a route into single taps and parts is proved to keep the same taps in 
 **The command.** Apart from its help, all that it writes to standard output is one report, made from
 the answer for the whole of its input. Given a valid command line that doesn't ask for help, it exits
 with 0 only if the stack is bounded however its results are respelled, with 1 only if a loop grows it
-forever, and with 3 only if it's bounded as written. It exits with none of those unless the report was
-written. The proofs stop at the report's text.
+forever, and with 3 only if it's bounded as written and has such an `on`. It exits with none of those
+unless the report was written. The proofs stop at the report's text.
 
 ## What's only tested
 Most of these are compared with a model phone that lists stacks, on thousands of generated apps of up
@@ -150,7 +151,8 @@ to nine screens.
 - That the taps to the peak are the fewest, and that the reported loop is the nearest.
 - The report's text. Tests make its printed taps on the phone, and compare the headline, the heaviest
   stack and the screens left beneath a loop with what they get.
-- That the flows' returns and "Not counted" list just what the phone finds.
+- That the flows' returns and "Not counted" list just what the phone finds, and that a bounded app's
+  report begins "Unsure" just when it has a "never receives" line.
 - That a valid description is accepted, and that a refusal names the right line and problem. Generated
   apps are written out in varied layouts and read back, with and without planted mistakes.
 - That two words which differ only in characters that can't be seen are refused.

@@ -22,6 +22,7 @@ pub fn analyze(app: App) -> Analysis {
   }
 
   claim if result.verdict is :bounded(peak) { respellings.never_exceed(app, peak.kilobytes) }
+  claim if result.verdict is :unsure(_) { doubts.has_unfired_handler(app) }
 
   claim if result.verdict is :unbounded(found) {
     loops.grows_forever(app, result.survey.summaries.moves, found)

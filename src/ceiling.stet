@@ -1,8 +1,11 @@
 // Checks that no taps can make a stack heavier than a limit. The summaries and the most that can be
 // beneath each screen serve as evidence: if no single action leads outside them, no taps do.
+// So the same check shows that the summaries leave out no result that a screen can receive.
 import ./app { Action, App, Result, ScreenId }
-import ./navigation { Taps, after_taps, cost, handler, perform, tap_action, weight }
-import ./summaries { Summary }
+import ./navigation {
+  Taps, after_taps, cost, delivers, ends_by_delivering, handler, perform, tap_action, weight,
+}
+import ./summaries { Summary, may_receive }
 
 part proofs/ceiling
 
@@ -14,8 +17,22 @@ pub spec fn is_never_exceeded(app: App, limit: Int) -> Bool {
   }
 }
 
+// No taps give a screen a result that the summaries leave out.
+pub spec fn lists_every_delivery(app: App, summaries: [Summary]) -> Bool {
+  every taps: Taps {
+    every screen: ScreenId {
+      every outcome: Result {
+        if ends_by_delivering(app, taps.labels, screen, outcome) {
+          may_receive(summaries, screen, outcome)
+        }
+      }
+    }
+  }
+}
+
 pub fn check(app: App, evidence: Evidence, limit: Int) -> Bool {
   claim if result { is_never_exceeded(app, limit) }
+  claim if result { lists_every_delivery(app, evidence.summaries) }
 
   count = app.screens.size
   if evidence.summaries.size != count or evidence.beneath.size != count { return false }
@@ -29,6 +46,8 @@ pub fn check(app: App, evidence: Evidence, limit: Int) -> Bool {
   } by {
     taps_stay_covered(app, evidence, limit, taps.labels)
   }
+
+  proof every_delivery_is_listed(app, evidence, limit)
 
   true
 }
@@ -45,7 +64,9 @@ fn check_screen(app: App, evidence: Evidence, limit: Int, screen: ScreenId) -> B
 }
 
 fn check_action(app: App, evidence: Evidence, screen: ScreenId, most: Int, action: Action) -> Bool {
-  claim if result { covers_action(app, evidence, screen, most, action) }
+  claim if result and is_listed(evidence, screen, action) {
+    covers_action(app, evidence, screen, most, action)
+  }
 
   summary = evidence.summaries[screen]
   match action {

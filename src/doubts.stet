@@ -1,12 +1,48 @@
 // Finds cause to doubt a peak: an `on` that never fires, on a screen that the user can reach. Its
 // result may be misspelled, and then whatever it leads to wasn't counted.
-import ./app { App }
+import ./app { App, Result, ScreenId }
+import ./ceiling { lists_every_delivery }
+import ./moves { route_taps }
+import ./navigation { Taps, after_taps, ends_by_delivering, handler }
+import ./replay { all_justified }
 import ./survey { Survey }
 
+spec fn can_be_shown(app: App, screen: Int) -> Bool {
+  any taps: Taps { after_taps(app, [app.start], taps.labels).last() == screen }
+}
+
+spec fn waits_in_vain(app: App, screen: Int, outcome: Str) -> Bool {
+  handler(app, screen, outcome) is not none
+    and every taps: Taps { not ends_by_delivering(app, taps.labels, screen, outcome) }
+}
+
+pub spec fn has_unfired_handler(app: App) -> Bool {
+  any screen: ScreenId {
+    can_be_shown(app, screen) and any outcome: Result { waits_in_vain(app, screen, outcome) }
+  }
+}
+
 pub fn has_cause(app: App, survey: Survey) -> Bool {
+  proved require all_justified(app, survey.summaries.moves)
+  proved require lists_every_delivery(app, survey.summaries.by_screen)
+  claim if result { has_unfired_handler(app) }
+
+  moves = survey.summaries.moves
   for screen in 0..app.screens.size {
     if not survey.from_start.reaches(screen) { continue }
-    if not survey.summaries.missed_by(app, screen).is_empty() { return true }
+    missed = survey.summaries.missed_by(app, screen)
+    if missed.is_empty() { continue }
+
+    route = survey.from_start.to(moves, screen)
+    if replay.follow(app, moves, app.start, route).last() != screen {
+      panic("a route ends at its screen")
+    }
+
+    proof replay.route_works(app, moves, app.start, route, [])
+    prove after_taps(app, [app.start], route_taps(moves, route)).last() == screen
+    prove can_be_shown(app, screen)
+    prove waits_in_vain(app, screen, missed[0])
+    return true
   }
 
   false

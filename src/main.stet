@@ -5,6 +5,7 @@ import system
 import ./analysis { analyze }
 import ./ceiling
 import ./description
+import ./doubts
 import ./format
 import ./loops
 import ./report
@@ -46,7 +47,9 @@ fn main() -> u8 {
         :bounded(peak) => result == 0
           and ceiling.is_never_exceeded(described, peak.kilobytes)
           and respellings.never_exceed(described, peak.kilobytes)
-        :unsure(peak) => result == 3 and ceiling.is_never_exceeded(described, peak.kilobytes)
+        :unsure(peak) => result == 3
+          and ceiling.is_never_exceeded(described, peak.kilobytes)
+          and doubts.has_unfired_handler(described)
         :unbounded(growing) =>
           result == 1 and loops.grows_forever(described, found.survey.summaries.moves, growing)
       }

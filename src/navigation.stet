@@ -51,6 +51,29 @@ pub spec fn after_taps(app: App, stack: [Int], labels: [Text]) -> [Int] {
   after_tap(app, after_taps(app, stack, labels[..labels.size - 1]), last)
 }
 
+// Whether `screen` is offered `outcome` while the top screen performs an action. That includes a
+// result which a handler returns in its turn.
+pub spec fn delivers(app: App, stack: [Int], action: Action, screen: Int, outcome: Str) -> Bool {
+  decreases stack.size
+
+  :back(returned) = action else return false
+  if stack.is_empty() { return false }
+  beneath = stack[..stack.size - 1]
+  revealed = beneath.last() else return false
+  if revealed == screen and returned == outcome { return true }
+  reaction = handler(app, revealed, returned) else return false
+  delivers(app, beneath, reaction, screen, outcome)
+}
+
+// Whether the last of these taps from launch gives `outcome` to `screen`.
+pub spec fn ends_by_delivering(app: App, labels: [Text], screen: Int, outcome: Str) -> Bool {
+  last = labels.last() else return false
+  stack = after_taps(app, [app.start], labels[..labels.size - 1])
+  top = stack.last() else return false
+  action = tap_action(app, top, last) else return false
+  delivers(app, stack, action, screen, outcome)
+}
+
 // A return removes just the top screen. The one directly beneath is then showing, and it alone is
 // offered the result.
 pub proof fn return_reveals_the_screen_beneath(

@@ -17,8 +17,19 @@ pub fn Summary.can(self, action: Action) -> Bool {
   if action is :back(result) { @returns.has(result) } else { @onward.has(action) }
 }
 
+// Whether the summaries have a screen open some flow that returns this result.
+pub spec fn may_receive(by_screen: [Summary], screen: Int, outcome: Str) -> Bool {
+  0 <= screen < by_screen.size and any action, _ in by_screen[screen].onward {
+    action is :push(target) and target < by_screen.size and by_screen[target].returns.has(outcome)
+  }
+}
+
 // The results that can come back to a screen from the flows that it opens.
 fn Summaries.received_by(self, screen: ScreenId) -> Set<Result> {
+  claim every outcome: Result {
+    if may_receive(@by_screen, screen, outcome) { result.has(outcome) }
+  }
+
   var results = Set<Result>()
   for action, _ in @by_screen[screen].onward {
     if action is :push(target) { results.extend(@by_screen[target].returns.keys()) }
@@ -29,6 +40,10 @@ fn Summaries.received_by(self, screen: ScreenId) -> Set<Result> {
 
 // The results that a screen has an `on` for, but that can't come back to it.
 pub fn Summaries.missed_by(self, app: App, screen: ScreenId) -> List<Result> {
+  claim every outcome in result {
+    app.screens[screen].handlers.has(outcome) and not may_receive(@by_screen, screen, outcome)
+  }
+
   received = @received_by(screen)
   app.screens[screen].handlers.keys().filter(outcome => not received.has(outcome))
 }

@@ -14,10 +14,13 @@ spec fn is_listed(evidence: Evidence, screen: Int, action: Action) -> Bool {
   if action is :back(outcome) { summary.returns.has(outcome) } else { summary.onward.has(action) }
 }
 
-// Whatever `above` may return, the reaction of `screen` is listed.
+// Whatever `above` may return, `screen` is listed as receiving it, and so is its reaction.
 spec fn expects(app: App, evidence: Evidence, screen: Int, above: Int) -> Bool {
   0 <= above < evidence.summaries.size and every outcome, _ in evidence.summaries[above].returns {
-    if handler(app, screen, outcome) is some(reaction) { is_listed(evidence, screen, reaction) }
+    may_receive(evidence.summaries, screen, outcome)
+      and if handler(app, screen, outcome) is some(reaction) {
+        is_listed(evidence, screen, reaction)
+      }
   }
 }
 
@@ -112,5 +115,68 @@ proof fn taps_stay_covered(app: App, evidence: Evidence, limit: Int, labels: [Te
   // The limit covers the top screen together with the most that can be beneath it.
   if after_taps(app, [app.start], labels).last() is some(top) {
     prove covers_screen(app, evidence, limit, top)
+  }
+}
+
+proof fn action_delivers_what_is_listed(
+  app: App,
+  evidence: Evidence,
+  stack: [Int],
+  action: Action,
+  screen: Int,
+  outcome: Text,
+) {
+  require covers_stack(app, evidence, stack)
+  require not stack.is_empty(), is_listed(evidence, stack[stack.size - 1], action)
+  claim if delivers(app, stack, action, screen, outcome) {
+    may_receive(evidence.summaries, screen, outcome)
+  }
+
+  decreases stack.size
+
+  :back(returned) = action else return
+  rest = stack[..stack.size - 1]
+  revealed = rest.last() else return
+  reaction = handler(app, revealed, returned) else return
+  action_delivers_what_is_listed(app, evidence, rest, reaction, screen, outcome)
+}
+
+proof fn taps_deliver_what_is_listed(
+  app: App,
+  evidence: Evidence,
+  limit: Int,
+  labels: [Text],
+  screen: Int,
+  outcome: Text,
+) {
+  require covers_app(app, evidence, limit), is_allowed(evidence, app.start, 0), limit >= 0
+  claim if ends_by_delivering(app, labels, screen, outcome) {
+    may_receive(evidence.summaries, screen, outcome)
+  }
+
+  label = labels.last() else return
+  earlier = labels[..labels.size - 1]
+  taps_stay_covered(app, evidence, limit, earlier)
+  stack = after_taps(app, [app.start], earlier)
+  top = stack.last() else return
+  action = tap_action(app, top, label) else return
+  prove covers_screen(app, evidence, limit, top)
+  action_delivers_what_is_listed(app, evidence, stack, action, screen, outcome)
+}
+
+proof fn every_delivery_is_listed(app: App, evidence: Evidence, limit: Int) {
+  require covers_app(app, evidence, limit), is_allowed(evidence, app.start, 0), limit >= 0
+  claim lists_every_delivery(app, evidence.summaries)
+
+  prove every taps: Taps {
+    every screen: ScreenId {
+      every outcome: Result {
+        if ends_by_delivering(app, taps.labels, screen, outcome) {
+          may_receive(evidence.summaries, screen, outcome)
+        }
+      }
+    }
+  } by {
+    taps_deliver_what_is_listed(app, evidence, limit, taps.labels, screen, outcome)
   }
 }
