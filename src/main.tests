@@ -325,6 +325,62 @@ test "a loop's titles, labels and results can't send escapes either" with scenar
   })
 }
 
+test "a direction mark is shown in the heaviest stack as it is in the taps" with scenarios {
+  input = """
+    screen Home\u{200f} 10 MB
+      tap Send -> push Pay
+    screen Pay 6 MB
+    """
+  stdout = """
+    Bounded: the stack holds at most 16 MB.
+
+    Heaviest stack, bottom first:
+      Home\u{fffd}  10 MB
+      Pay     6 MB
+
+    Taps from launch:
+      1. On Home\u{fffd}, tap Send
+
+    How each nested flow can return:
+      Pay never returns
+
+    """
+  with_tool(() => {
+    expect run_command("", input: input) == CommandResult { stdout }
+  })
+}
+
+test "a direction mark is shown in a loop's table as it is in the taps" with scenarios {
+  input = """
+    screen Chat\u{200e} 9 MB
+      tap A payment -> push Bill\u{61c}
+    screen Bill\u{61c} 7 MB
+      tap Payee -> push Chat\u{200e}
+    """
+  stdout = """
+    Unbounded: a loop adds 16 MB each time it's repeated.
+
+    Taps from launch:
+      (none)
+
+    Then repeat:
+      1. On Chat\u{fffd}, tap A payment
+      2. On Bill\u{fffd}, tap Payee
+
+    Left beneath Chat\u{fffd} each time:
+      Chat\u{fffd}  9 MB
+      Bill\u{fffd}  7 MB
+
+    How each nested flow can return:
+      Chat\u{fffd} never returns
+      Bill\u{fffd} never returns
+
+    """
+  with_tool(() => {
+    expect run_command("", input: input) == CommandResult { exit_code: 1, stdout }
+  })
+}
+
 test "the help gives the exit code for an unsure answer" with scenarios {
   with_tool(() => {
     expect run_command("--help").stdout.contains("Exits with 3 if")
