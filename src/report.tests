@@ -111,6 +111,54 @@ test "a loop lists every screen that it leaves behind, and none that it replaces
   check_report(app)
 }
 
+// Every character that takes no room or isn't safe to print, and a few ordinary ones of each width.
+fn awkward_chars() -> List<Char> {
+  var chars = "a\u{e9}\u{a0}\u{3000}\u{5d0}支😀\u{fffd}".char_list()
+  for code in 0..=0x10ffff {
+    c = Char.of(u32(code)) else continue
+    if c is '\t' | '\n' | '\r' | '\u{c}' { continue }  // These would end a name.
+    if unicode.char_width(c) == 0 or c.is_unsafe_to_print() { chars.push(c) }
+  }
+
+  chars
+}
+
+// Expects a table's rows to begin with the names that the taps below a title show, and to end in
+// one column.
+fn check_names(report: Str, table_title: Str, taps_title: Str) {
+  rows = lines_under(report, table_title)
+  for index, step in lines_under(report, taps_title) {
+    name = step.trim_prefix("{index + 1}. On ").trim_suffix(", tap go")
+    expect rows[index].starts_with("{name}  ")
+  }
+
+  expect rows.size > 1
+  expect rows.all(row => unicode.display_width(row) == unicode.display_width(rows[0]))
+}
+
+test "a name is printed in a table just as it is in the taps, and the columns stay in line" {
+  pattern = each("%Pay", "P%ay", "Pay%")
+  for c in awkward_chars() {
+    name = pattern.replace("%", "{c}")
+    var app = description.parse("""
+      screen First 1 MB
+        tap go -> push Second
+      screen Second 20 MB
+        tap go -> push B
+      screen B 3 MB
+      """)
+    app.screens[0].name = name
+    app.screens[1].name = "{name}2"
+    check_names(report_on(app), "Heaviest stack, bottom first:", "Taps from launch:")
+
+    app.screens[2].taps["go"] = :push(0)
+    report = report_on(app)
+    title = report.lines().first_where(line => line.starts_with("Left beneath"))
+      else panic("a loop leaves screens behind")
+    check_names(report, title, "Then repeat:")
+  }
+}
+
 // Each level has to finish the next one twice before it returns. Home then pushes `prize`.
 fn doubling_app(levels: Int, prize: Str) -> App {
   var text = "screen Home 1 MB\ntap go -> push A0\non done -> push {prize}\nscreen Big 900 MB\n"
