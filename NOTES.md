@@ -45,4 +45,4 @@
 - Of several growing loops, one is reported: the one whose push is the fewest taps from launch.
 - Routes of 2^63 - 1 taps or more count as equally long, so the one listed may not be the shortest.
 - Control characters and direction marks in names, labels and results are printed as U+FFFD in a
-  report, but a table of screens leaves out U+200E, U+200F and U+061C.
+  report, in its tables too.

@@ -155,4 +155,5 @@ to nine screens.
   report begins "Unsure" just when it has a "never receives" line.
 - That a valid description is accepted, and that a refusal names the right line and problem. Generated
   apps are written out in varied layouts and read back, with and without planted mistakes.
+- That a table prints a name just as the taps do, with its columns in line.
 - That two words which differ only in characters that can't be seen are refused.

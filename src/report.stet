@@ -79,10 +79,13 @@ fn tap_lines(app: App, moves: [Move], route: [MoveId], numbers: Map<MoveId, Int>
 fn stack_lines(app: App, stack: [ScreenId]) -> List<Text> {
   var rows = List<List<Text>>()
   for id in stack {
-    rows.push([app.screens[id].name, memory.format(app.screens[id].cost)])
+    // The table would drop a direction mark, so replace it first, as the rest of the report does.
+    name = printf.replace_control_chars(app.screens[id].name)
+    rows.push([name, memory.format(app.screens[id].cost)])
   }
 
-  unicode.format_table(rows, [:left, :right]).lines().map(line => copy line)
+  // `lines` would take a U+FEFF that begins the first name for a byte-order mark, and drop it.
+  unicode.format_table(rows, [:left, :right]).trim_suffix("\n").split('\n').map(line => copy line)
 }
 
 // A nested flow starts at each screen that the user can push.
