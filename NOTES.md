@@ -1,16 +1,7 @@
 # Notes
 
 ## Open questions about the spec
-- **Does any real flow have thousands of different results?** We assume not. Every screen's results
-  are kept, so a chain of 4,000 screens with one result each takes 1.4 GB, and twice as many would take
-  four times that. Rule 5 holds only while that fits in memory. Avoiding it needs another kind of summary.
-- **Does a flow return with a result?** The spec speaks of "how each nested flow can return". We take
-  that to mean that a screen may return a named result, and that the screen beneath may react to it.
-- **What if the bottom screen returns?** There's nothing beneath to reveal, so the app closes.
-- **May a screen cost nothing?** No. A loop of free screens would grow the stack forever and leave
-  the peak alone, so it would be neither bounded nor unbounded. Such a screen is refused.
-- **Do both screens count during a replace?** No. The old one is gone before the new one counts, so
-  the peak is always the weight of a stack that a user can rest on.
+None.
 
 ## Rules that must always hold
 1. If I make the listed taps, I get the reported stack, and its screens' costs add up to the peak.
@@ -18,7 +9,8 @@
 3. A loop is called unbounded only if I can reach it and repeat it forever, and each repetition
    leaves more on the stack.
 4. Returning always reveals the screen directly beneath.
-5. Every valid description gets an answer, without listing every possible stack.
+5. Every valid description gets an answer, without listing every possible stack, so long as its flows'
+   results fit in memory. No real flow has thousands of different results, and README.md gives that limit.
 6. A description with a mistake in it is refused, with the line, and never analyzed in part.
 7. The app that's analyzed is the one I wrote: no line is dropped or misread, and nothing is added.
 8. An analysis exits with 0, 1 or 3 only if the whole report was written, and then it agrees with the
@@ -29,6 +21,13 @@
     can reach has an `on` that no taps can fire.
 
 ## Other rules
+- A screen may return a named result, and the screen beneath may react to it.
+- An `on` that never fires isn't refused. If its screen can be shown and the stack is bounded, the
+  verdict is "Unsure".
+- A return from the bottom screen closes the app.
+- No screen is free, since a loop of free screens would grow the stack and leave the peak alone.
+- A replaced screen is gone before the new one counts, so the peak is always the weight of a stack that
+  a user can rest on.
 - A cost is a whole number of kilobytes, from 1 KB to 1,000,000 MB. Any other is refused, not rounded.
   Only an amount in MB may have a decimal point or an exponent, so `1e3 MB` is fine and `800.0 KB` isn't.
 - Names, labels and results are case-sensitive. A label can't contain `#` or `->`.

@@ -100,8 +100,9 @@ doubt. A growing loop exits with 1 whatever else is misspelled.
 
 ## Time and memory
 Both grow with the number of actions times the number of results that a flow can return, so a flow with
-thousands of results is costly even in a short description. These are rough measurements, and
-test/large.sh runs the first two.
+thousands of results is costly even in a short description. That's a known limit, which no real flow
+comes near: a chain twice as long as the last one below would take four times the memory. These are
+rough measurements, and test/large.sh runs the first two.
 
 | App | Time | Memory |
 |-|-|-|
