@@ -160,7 +160,6 @@ proof fn taps_deliver_what_is_listed(
   stack = after_taps(app, [app.start], earlier)
   top = stack.last() else return
   action = tap_action(app, top, label) else return
-  prove covers_screen(app, evidence, limit, top)
   action_delivers_what_is_listed(app, evidence, stack, action, screen, outcome)
 }
 

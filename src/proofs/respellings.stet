@@ -41,22 +41,14 @@ proof fn respelling_is_within(app: App, meant: App, beneath: [Int?], limit: Int)
   require covers_app(app, beneath, limit), is_respelling(app, meant)
   claim is_never_exceeded(meant, limit)
 
-  prove every id in 0..beneath.size { covers_screen(meant, beneath, limit, id) } by {
-    screen_stays_covered(app, meant, beneath, limit, id)
-  }
+  // The same evidence serves for the app that was meant.
+  prove covers_app(meant, beneath, limit)
 
   prove every taps: Taps {
     weight(meant, after_taps(meant, [meant.start], taps.labels)) <= limit
   } by {
     taps_stay_covered(meant, beneath, limit, taps.labels)
   }
-}
-
-proof fn screen_stays_covered(app: App, meant: App, beneath: [Int?], limit: Int, id: Int) {
-  require covers_screen(app, beneath, limit, id), is_respelling(app, meant)
-  claim covers_screen(meant, beneath, limit, id)
-
-  prove is_respelled_screen(app.screens[id], meant.screens[id])
 }
 
 proof fn action_stays_covered(app: App, beneath: [Int?], limit: Int, stack: [Int], action: Action) {
@@ -71,7 +63,6 @@ proof fn action_stays_covered(app: App, beneath: [Int?], limit: Int, stack: [Int
   rest = stack[..stack.size - 1]
   revealed = rest.last() else return
   reaction = handler(app, revealed, outcome) else return
-  prove covers_screen(app, beneath, limit, revealed)
   action_stays_covered(app, beneath, limit, rest, reaction)
 }
 
@@ -86,12 +77,7 @@ proof fn taps_stay_covered(app: App, beneath: [Int?], limit: Int, labels: [Text]
     taps_stay_covered(app, beneath, limit, earlier)
     before = after_taps(app, [app.start], earlier)
     if before.last() is some(top) and tap_action(app, top, label) is some(action) {
-      prove covers_screen(app, beneath, limit, top)
       action_stays_covered(app, beneath, limit, before, action)
     }
-  }
-
-  if after_taps(app, [app.start], labels).last() is some(top) {
-    prove covers_screen(app, beneath, limit, top)
   }
 }
