@@ -107,7 +107,7 @@ rough measurements, and test/large.sh runs the first two.
 | App | Time | Memory |
 |-|-|-|
 | 100,000 screens in a chain, with one tap and one `on` each, and one result | 0.2 s | 110 MB |
-| 100,000 screens that lead all over the app, with five taps and one `on` each, and eight results | 3 to 4.5 s | 330 MB |
+| 100,000 screens that lead all over the app, with five taps and one `on` each, and eight results | 3 to 6 s | 330 MB |
 | 1,000 screens that can each return 1,000 results, with two taps each | 0.4 s | 170 MB |
 | The same, with 21 taps each | 9 s | 730 MB |
 | 4,000 screens that replace one another in a chain, each with a result of its own | 4 s | 1,400 MB |

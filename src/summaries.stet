@@ -44,6 +44,7 @@ pub fn Summaries.missed_by(self, app: App, screen: ScreenId) -> List<Result> {
     app.screens[screen].handlers.has(outcome) and not may_receive(@by_screen, screen, outcome)
   }
 
+  if app.screens[screen].handlers.is_empty() { return [] }
   received = @received_by(screen)
   app.screens[screen].handlers.keys().filter(outcome => not received.has(outcome))
 }
