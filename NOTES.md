@@ -8,22 +8,37 @@ None.
 2. No taps, however many, make a stack heavier than the reported peak.
 3. A loop is called unbounded only if I can reach it and repeat it forever, and each repetition
    leaves more on the stack.
-4. Returning always reveals the screen directly beneath.
+4. A `return` always reveals the screen directly beneath. `back to NAME` reveals the nearest NAME
+   beneath this screen, changes nothing under it, and offers its result to that screen alone. If no
+   NAME is beneath, it misses: nothing is removed or delivered, and this screen stays on top.
 5. Every valid description gets an answer, without listing every possible stack, so long as its flows'
-   results fit in memory. No real flow has thousands of different results, and README.md gives that limit.
+   ways out fit in memory. No real flow has thousands of different results, or goes back to thousands of
+   different screens, and README.md gives that limit.
 6. A description with a mistake in it is refused, with the line, and never analyzed in part.
 7. The app that's analyzed is the one I wrote: no line is dropped or misread, and nothing is added.
 8. An analysis exits with 0, 1 or 3 only if the whole report was written, and then it agrees with the
    verdict.
 9. If it exits with 0, no misspelled result is hiding anything: however I respell the results on my
-   `return` and `on` lines, no taps make a stack heavier than the reported peak.
-10. It says "Unsure" and exits with 3 only if the stack is bounded as written, and some screen that I
-    can reach has an `on` that no taps can fire.
+   `return`, `back to` and `on` lines, no taps make a stack heavier than the reported peak, or cause
+   a miss.
+10. It says "Unsure" and exits with 3 only if the stack is bounded as written, and either some taps
+    cause a miss, or some screen that I can reach has an `on` that no taps can fire.
+11. If it exits with 0, no taps can cause a miss. If it reports one, the listed taps really end in that
+    miss.
 
 ## Other rules
 - A screen may return a named result, and the screen beneath may react to it.
 - An `on` that never fires isn't refused. If its screen can be shown and the stack is bounded, the
   verdict is "Unsure".
+- A `back to` that can miss isn't refused either. If the stack is bounded, the verdict is "Unsure", and
+  the first line speaks of the miss even if a result also never arrives.
+- When an `on` misses, the screen that has the `on` stays on top. The screens that were removed to
+  reveal it stay removed.
+- Of several misses, one gets its taps listed: the one that's the fewest taps from launch.
+- "Not counted" has one "can miss" line for each screen and NAME, after that screen's "never receives"
+  lines, and in the order of the NAMEs in the description.
+- A flow's "goes back to" lines follow its "returns" line, in the order of the NAMEs in the description
+  and then of their results. "never returns" is for a flow with neither kind of line.
 - A return from the bottom screen closes the app.
 - No screen is free, since a loop of free screens would grow the stack and leave the peak alone.
 - A replaced screen is gone before the new one counts, so the peak is always the weight of a stack that
@@ -39,7 +54,8 @@ None.
   U+2029) is refused, since in some editors the text after it looks like a statement.
 - Only the first mistake in a description is reported, but a byte that isn't UTF-8 goes before
   any other.
-- A result that the screen beneath has no `on` for is dropped. No `on` reacts to a plain `return`.
+- A result that the revealed screen has no `on` for is dropped. No `on` reacts to a plain `return` or
+  `back to`.
 - Going home always leaves a fresh home screen, even if there was none on the stack.
 - Of several growing loops, one is reported: the one whose push is the fewest taps from launch.
 - Routes of 2^63 - 1 taps or more count as equally long, so the one listed may not be the shortest.
