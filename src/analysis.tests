@@ -91,6 +91,41 @@ test "of two stacks that tie, the nearer one is reported" {
   expect peak_of(text) == "5: Home C, by near"
 }
 
+test "going back gives its result to the named screen, and not to those in between" {
+  text = """
+    screen Home 1 KB
+      tap send -> push Amount
+      on paid -> push Receipt
+    screen Amount 2 KB
+      tap pay -> push Pin
+      on paid -> push Offer
+    screen Pin 2 KB
+      tap enter -> back to Home with paid
+    screen Receipt 10 KB
+    screen Offer 50 KB
+    """
+  expect peak_of(text) == "11: Home Receipt, by send pay enter"
+}
+
+test "going back stops at the nearest screen of that name, which is never the screen itself" {
+  text = """
+    screen Home 1 KB
+      tap open -> push A
+    screen A 2 KB
+      tap self -> back to A with done
+      on done -> replace Big
+    screen Big 50 KB
+    """
+  expect peak_of(text) == "3: Home A, by open"
+
+  // Only the lower A can get the result, so Big has just Home beneath it.
+  app = description.parse(text.replace("tap self", "tap again -> push A\ntap self"))
+  survey = Survey(app)
+  route = survey.from_start.to(survey.summaries.moves, 2)
+  expect labels(survey.summaries.moves, route) == ["open", "again", "self"]
+  expect replay.follow(app, survey.summaries.moves, 0, route) == [0, 2]
+}
+
 fn check_against_phone(app: App) {
   analysis = analyze(app)
   (:bounded(peak) | :unsure(peak)) = analysis.verdict else return  // loops.tests checks the rest.

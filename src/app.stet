@@ -5,30 +5,32 @@ import ./navigation
 // A position in `App.screens`.
 pub type ScreenId = Size
 
-// What a screen tells the one beneath as it returns. A plain return has the empty result.
+// What a screen tells the one that it reveals. A plain `return` or `back to` has the empty result.
 pub type Result = Text
 
 pub type Action =
   | push(ScreenId)     // open a screen on top of this one
   | replace(ScreenId)  // swap this screen for another
   | back(Result)       // remove this screen, and give the result to the one beneath
-  | home               // clear the stack, and leave only the home screen
+  // Remove this screen and all others above the nearest such screen beneath, which gets the result.
+  | back_to(ScreenId, Result)
+  | home  // clear the stack, and leave only the home screen
 
 pub data Screen {
   name: Text,
   cost: Cost,
   taps: Map<Text, Action> = Map(),        // by the tap's label
-  handlers: Map<Result, Action> = Map(),  // run at once, when the screen above returns that result
+  handlers: Map<Result, Action> = Map(),  // run at once, when that result reveals this screen
 }
 
 pub data App { screens: List<Screen>, start: ScreenId, home: ScreenId }
 
-// The screen that an action opens. What a return reveals depends on the stack, so it has none.
+// The screen that an action opens. Returning and going back only reveal one, so they have none.
 pub fn App.target(self, action: Action) -> ScreenId? {
   match action {
     :push(screen) | :replace(screen) => screen
     :home => @home
-    :back(_) => none
+    :back(_) | :back_to(_, _) => none
   }
 }
 

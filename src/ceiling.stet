@@ -75,10 +75,16 @@ fn check_action(app: App, evidence: Evidence, screen: ScreenId, most: Int, actio
         reaction = app.screens[screen].handlers.get(outcome) else return true
         summary.can(reaction)
       })
+      and evidence.summaries[target].goes_back.all(((name, outcome), _) => {
+        if name != screen { return summary.goes_back.has((name, outcome)) }
+        reaction = app.screens[screen].handlers.get(outcome) else return true
+        summary.can(reaction)
+      })
     :replace(target) => evidence.allows(target, most)
       and evidence.summaries[target].returns.all((outcome, _) => summary.returns.has(outcome))
+      and evidence.summaries[target].goes_back.all((exit, _) => summary.goes_back.has(exit))
     :home => evidence.allows(app.home, 0)
-    :back(_) => true
+    :back(_) | :back_to(_, _) => true
   }
 }
 

@@ -33,7 +33,8 @@ pub fn Problem.message(self) -> Text {
     :bad_name(text) => "expected a name of one word, but found \"{text}\""
     :bad_cost => "expected a cost such as 800 KB or 12.5 MB, in whole KB from 1 KB to 1000000 MB"
     :bad_trigger => "expected \"tap LABEL -> ACTION\" or \"on RESULT -> ACTION\""
-    :bad_action => "expected push SCREEN, replace SCREEN, return, return RESULT or home"
+    :bad_action => "expected push SCREEN, replace SCREEN, return, return RESULT, "
+      + "back to SCREEN, back to SCREEN with RESULT or home"
     :unknown_screen(name) => "there is no screen named \"{name}\""
     :outside_screen => "an action has to come after its screen"
     :repeated(what) => "\"{what}\" is given twice"
@@ -209,7 +210,7 @@ fn check_spelling(edit seen: Spellings, word: Str, line: Int) {
 }
 
 fn check_returned(edit results: Spellings, action: Action, line: Int) {
-  if action is :back(result) and not result.is_empty() {
+  if action is :back(result) | :back_to(_, result) and not result.is_empty() {
     check_spelling(edit results, result, line)
   }
 }
@@ -233,6 +234,8 @@ fn Draft.parse_action(self, text: Str) -> Action {
     ["replace", name] => :replace(@find_screen(name))
     ["return"] => :back("")
     ["return", result] => :back(result)
+    ["back", "to", name] => :back_to(@find_screen(name), "")
+    ["back", "to", name, "with", result] => :back_to(@find_screen(name), result)
     ["home"] => :home
     else => fail Problem.bad_action
   }

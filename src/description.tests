@@ -92,6 +92,20 @@ test "a mistake in an action is refused with its line" {
   expect mistake("{a}on x -> home\non x -> return") == `3: "on x" is given twice`
 }
 
+test "`back to` takes a screen, and may take a result" {
+  app = parse("screen A 1 MB\ntap x -> back to with\non y -> back to A with z\nscreen with 1 MB")
+  expect app.screens[0].taps["x"] == :back_to(1, "")
+  expect app.screens[0].handlers["y"] == :back_to(0, "z")
+}
+
+test "an unknown screen or any other form of `back` is refused with its line" {
+  line = "screen A 1 MB\n{each("tap", "on")} x -> back"
+  expect mistake("{line} to B{each("", " with ok")}") == `2: there is no screen named "B"`
+  rest =
+    each("", "A", "to", "To A", "with ok", "to A ok", "to A with", "to A and ok", "to A with o k")
+  expect parse("{line} {rest}") fails Mistake { line: 2, problem: :bad_action }
+}
+
 test "a byte that isn't UTF-8 is refused with its line, even in a comment" {
   end = each("\n", "\r\n", "\r")
   before = each("", "tap Re", "# Re")
@@ -147,7 +161,9 @@ test "a damaged description is refused, or names only screens that exist" (at: u
   expect app.start < app.screens.size and app.home < app.screens.size
   for screen in app.screens {
     for action in screen.taps.values() + screen.handlers.values() {
-      if action is :push(target) | :replace(target) { expect target < app.screens.size }
+      if action is :push(target) | :replace(target) | :back_to(target, _) {
+        expect target < app.screens.size
+      }
     }
   }
 }
@@ -190,6 +206,8 @@ const wrong_lines: List<Text> = [
   "tap new -> Home",
   "tap new -> push Missing",
   "tap new -> return a b",
+  "tap new -> back",
+  "tap new -> back to Missing",
   "on new one -> home",
   "on -> home",
   "on new -> replace Missing",

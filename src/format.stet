@@ -47,6 +47,11 @@ pub spec fn spells(names: [Text], words: [[u8]], action: Action) -> Bool {
     :replace(screen) =>
       words.size == 2 and words[0] == "replace" and is_named(names, screen, words[1])
     :back(outcome) => words == if outcome.size == 0 { ["return"] } else { ["return", outcome] }
+    :back_to(screen, outcome) => words.size >= 3
+      and words[0] == "back"
+      and words[1] == "to"
+      and is_named(names, screen, words[2])
+      and words[3..] == if outcome.size == 0 { [] } else { ["with", outcome] }
     :home => words == ["home"]
   }
 }

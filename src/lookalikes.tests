@@ -44,6 +44,9 @@ const places: List<(Text, Text)> = [
   ("tap a -> return %", "*on % -> home"),
   ("on a -> return %", "*on % -> home"),
   ("tap a -> return %", "tap b -> return %"),
+  ("on % -> home", "*tap b -> back to First with %"),
+  ("on a -> back to First with %", "*on % -> home"),
+  ("tap a -> back to First with %", "tap b -> return %"),
 ]
 
 fn describe(place: (Text, Text), first: Str, second: Str) -> Text {
@@ -77,6 +80,12 @@ test "the same holds for any seed" (seed: u32) { check_spellings(seed) }
 
 test "a word that can't be seen at all is refused" {
   word = "{each((blanks + unseen).char_list())}"
-  line = each("screen % 1 MB", "tap % -> home", "on % -> home", "tap a -> return %")
+  line = each(
+    "screen % 1 MB",
+    "tap % -> home",
+    "on % -> home",
+    "tap a -> return %",
+    "tap a -> back to First with %",
+  )
   expect parse("screen First 1 MB\n{line.replace("%", word)}") fails Mistake { line: 2, .. }
 }

@@ -1,5 +1,6 @@
 // A move is a run of taps that, taken together, performs one action on one screen. It stands for
-// those taps on any stack, which is why the analysis never has to list stacks.
+// those taps on any stack, which is why the analysis never has to list stacks. The exception is a
+// relayed `back to` that misses, since that leaves the screen that tried it on top.
 import ./app { Action, ScreenId }
 
 // A position in the list of moves. A move is built only from moves that come before it.
@@ -7,12 +8,18 @@ pub type MoveId = Size
 
 pub type Recipe =
   | tap(Text)
-  // The first move pushes a screen, the second returns from it, and a handler takes the result.
+  // The first move pushes a screen, the second comes back from it, and a handler takes the result.
   | nested(MoveId, MoveId)
-  // The first move replaces the screen, and the second returns from the replacement.
-  | replaced(MoveId, MoveId)
+  // The first move opens a screen, and the second leaves it without revealing this one. Either this
+  // one was replaced, or the second goes back past it.
+  | relayed(MoveId, MoveId)
 
 pub data Move { screen: ScreenId, action: Action, recipe: Recipe, tap_count: Int }
+
+// Whether the move's own screen is revealed, when the screen that it opens leaves by `exit`.
+pub fn Move.is_revealed_by(self, exit: Action) -> Bool {
+  @action is :push(_) and (exit is :back(_) or (exit is :back_to(name, _) and name == @screen))
+}
 
 // The labels of the taps that a move stands for.
 pub spec fn move_taps(moves: [Move], id: Int) -> [Text] {
@@ -21,7 +28,7 @@ pub spec fn move_taps(moves: [Move], id: Int) -> [Text] {
   if not 0 <= id < moves.size { return [] }
   match moves[id].recipe {
     :tap(label) => [label]
-    :nested(first, second) | :replaced(first, second) => {
+    :nested(first, second) | :relayed(first, second) => {
       if first < id and second < id {
         move_taps(moves, first) + move_taps(moves, second)
       } else {
@@ -70,7 +77,7 @@ pub fn split(moves: [Move], route: [MoveId], parts: Map<MoveId, Int>) -> List<Mo
       }
 
       match moves[id].recipe {
-        :nested(first, second) | :replaced(first, second) if not parts.has(id) => {
+        :nested(first, second) | :relayed(first, second) if not parts.has(id) => {
           if first >= id or second >= id { panic("a move is built from earlier ones") }
           pending.push(second)
           pending.push(first)

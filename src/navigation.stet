@@ -22,6 +22,22 @@ pub spec fn cost(app: App, screen: Int) -> Int {
 
 pub spec fn weight(app: App, stack: [Int]) -> Int { stack.sum(screen => cost(app, screen)) }
 
+// The stack without the screens above its topmost `name`. It's empty if there's no `name`.
+pub spec fn down_to(stack: [Int], name: Int) -> [Int] {
+  claim result.size <= stack.size and result == stack[..result.size]
+  claim if stack.has(name) { result.last() == name } else { result.is_empty() }
+
+  top = stack.last() else return []
+  if top == name { stack } else { down_to(stack[..stack.size - 1], name) }
+}
+
+// What a return or going back leaves, before any handler runs. It's empty if no screen is revealed.
+pub spec fn uncovered(stack: [Int], action: Action) -> [Int] {
+  if stack.is_empty() { return [] }
+  beneath = stack[..stack.size - 1]
+  if action is :back_to(name, _) { down_to(beneath, name) } else { beneath }
+}
+
 // The stack after its top screen performs an action, and any handlers have run.
 pub spec fn perform(app: App, stack: [Int], action: Action) -> [Int] {
   decreases stack.size
@@ -32,10 +48,13 @@ pub spec fn perform(app: App, stack: [Int], action: Action) -> [Int] {
     :push(screen) => stack + [screen]
     :replace(screen) => beneath + [screen]
     :home => [app.home]
-    :back(outcome) => {
-      revealed = beneath.last() else return []
-      reaction = handler(app, revealed, outcome) else return beneath
-      perform(app, beneath, reaction)
+    :back(outcome) | :back_to(_, outcome) => {
+      left = uncovered(stack, action)
+
+      // With nothing to reveal, a return closes the app, and going back misses.
+      revealed = left.last() else return if action is :back(_) { [] } else { stack }
+      reaction = handler(app, revealed, outcome) else return left
+      perform(app, left, reaction)
     }
   }
 }
@@ -56,13 +75,12 @@ pub spec fn after_taps(app: App, stack: [Int], labels: [Text]) -> [Int] {
 pub spec fn delivers(app: App, stack: [Int], action: Action, screen: Int, outcome: Str) -> Bool {
   decreases stack.size
 
-  :back(returned) = action else return false
-  if stack.is_empty() { return false }
-  beneath = stack[..stack.size - 1]
-  revealed = beneath.last() else return false
+  (:back(returned) | :back_to(_, returned)) = action else return false
+  left = uncovered(stack, action)
+  revealed = left.last() else return false
   if revealed == screen and returned == outcome { return true }
   reaction = handler(app, revealed, returned) else return false
-  delivers(app, beneath, reaction, screen, outcome)
+  delivers(app, left, reaction, screen, outcome)
 }
 
 // Whether the last of these taps from launch gives `outcome` to `screen`.

@@ -12,7 +12,7 @@ pub fn choose(moves: [Move], needed: [MoveId]) -> Map<MoveId, Int> {
   for id in needed { uses[id] += 1 }
   for id in reverse 0..moves.size {
     if uses[id] == 0 { continue }
-    if moves[id].recipe is :nested(first, second) | :replaced(first, second) {
+    if moves[id].recipe is :nested(first, second) | :relayed(first, second) {
       uses[first] += 1
       uses[second] += 1
     }

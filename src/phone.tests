@@ -7,14 +7,27 @@ import ./app { Action, App, Screen, ScreenId }
 pub data Phone { stack: List<Int>, result: Text? = none, went_home: Bool = false }
 
 // What can happen during a tap.
-pub type Event = pushed(from: Int, target: Int) | received(screen: Int, result: Text)
+pub type Event =
+  | pushed(from: Int, target: Int)
+  | received(screen: Int, result: Text)
+  | missed(screen: Int, name: Int, result: Text)
 
 pub fn Phone.tap(edit self, app: App, label: Str) -> List<Event> {
   var events = List<Event>()
   top = @stack.last() else panic("the app has closed")
   var action = app.screens[top].taps.get(label) else panic("the screen has no such tap")
-  while action is :back(result) {
-    _ = @stack.pop()
+  while action is :back(result) | :back_to(_, result) {
+    leaving = @stack.pop() else panic("some screen is acting")
+    if action is :back_to(name, _) {
+      if not @stack.has(name) {
+        @stack.push(leaving)
+        events.push(:missed(leaving, name, result))
+        return events
+      }
+
+      while @stack.last() != name { _ = @stack.pop() }
+    }
+
     revealed = @stack.last() else {
       @result = result
       return events
@@ -34,7 +47,7 @@ pub fn Phone.tap(edit self, app: App, label: Str) -> List<Event> {
       @stack = [app.home]
       @went_home = true
     }
-    :back(_) => panic("the loop took every return")
+    :back(_) | :back_to(_, _) => panic("the loop took every way back")
   }
 
   events

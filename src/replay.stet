@@ -1,6 +1,6 @@
 // Replays routes, and is proved to give the stack that their taps give on a real phone. It takes
 // nothing on trust from the searches that found them.
-import ./app { App, ScreenId }
+import ./app { Action, App, ScreenId }
 import ./moves { Move, MoveId, move_taps, route_taps }
 import ./navigation { after_taps, handler, perform, tap_action, taps_in_turn }
 
@@ -15,16 +15,22 @@ spec fn is_justified(app: App, moves: [Move], id: Int) -> Bool {
       and moves[first].screen == move.screen
       and moves[first].action is :push(opened)
       and opened == moves[second].screen
-      and moves[second].action is :back(outcome)
+      and moves[second].action is :back(outcome) | :back_to(_, outcome)
+      and not goes_past(moves[second].action, move.screen)
       and handler(app, move.screen, outcome) == move.action
-    :replaced(first, second) => first < id
+    :relayed(first, second) => first < id
       and second < id
       and moves[first].screen == move.screen
-      and moves[first].action is :replace(opened)
+      and moves[first].action is :push(opened) | :replace(opened)
       and opened == moves[second].screen
-      and moves[second].action is :back(_)
+      and moves[second].action is :back(_) | :back_to(_, _)
+      and (moves[first].action is :replace(_) or goes_past(moves[second].action, move.screen))
       and moves[second].action == move.action
   }
+}
+
+spec fn goes_past(action: Action, screen: Int) -> Bool {
+  action is :back_to(name, _) and name != screen
 }
 
 pub spec fn all_justified(app: App, moves: [Move]) -> Bool {
@@ -48,14 +54,16 @@ fn check_move(app: App, moves: [Move], id: MoveId) -> Bool {
   screen = app.screens[move.screen]
   match move.recipe {
     :tap(label) => screen.taps.get(label) == move.action
-    :nested(first, second) | :replaced(first, second) => {
+    :nested(first, second) | :relayed(first, second) => {
       if first >= id or second >= id or moves[first].screen != move.screen { return false }
-      :back(outcome) = moves[second].action else return false
-      opened = moves[second].screen
-      if move.recipe is :nested(_, _) {
-        moves[first].action == :push(opened) and screen.handlers.get(outcome) == move.action
+      (:push(opened) | :replace(opened)) = moves[first].action else return false
+      exit = moves[second].action
+      (:back(outcome) | :back_to(_, outcome)) = exit else return false
+      if opened != moves[second].screen { return false }
+      if moves[first].is_revealed_by(exit) {
+        move.recipe is :nested(_, _) and screen.handlers.get(outcome) == move.action
       } else {
-        moves[first].action == :replace(opened) and moves[second].action == move.action
+        move.recipe is :relayed(_, _) and exit == move.action
       }
     }
   }
@@ -65,7 +73,9 @@ fn check_move(app: App, moves: [Move], id: MoveId) -> Bool {
 pub spec fn followed(app: App, moves: [Move], from: Int, route: [MoveId]) -> [Int] {
   id = route.last() else return [from]
   stack = followed(app, moves, from, route[..route.size - 1])
-  if id >= moves.size or stack.last() != moves[id].screen or moves[id].action is :back(_) {
+  if id >= moves.size
+      or stack.last() != moves[id].screen
+      or moves[id].action is :back(_) | :back_to(_, _) {
     return []
   }
 
@@ -82,7 +92,7 @@ pub fn follow(app: App, moves: [Move], from: ScreenId, route: [MoveId]) -> List<
       :push(screen) => stack.push(screen)
       :replace(screen) => stack[stack.size - 1] = screen
       :home => stack = [app.home]
-      :back(_) => panic("a route has no returns")
+      :back(_) | :back_to(_, _) => panic("a route only leads onward")
     }
   }
 
@@ -124,7 +134,7 @@ proof fn move_works_on_any_stack(app: App, moves: [Move], id: Int, beneath: [Int
       move_works_on_any_stack(app, moves, second, stack)
       taps_in_turn(app, stack, move_taps(moves, first), move_taps(moves, second))
     }
-    :replaced(first, second) => {
+    :relayed(first, second) => {
       move_works_on_any_stack(app, moves, first, beneath)
       move_works_on_any_stack(app, moves, second, beneath)
       taps_in_turn(app, stack, move_taps(moves, first), move_taps(moves, second))

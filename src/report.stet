@@ -59,7 +59,7 @@ fn describe_loop(app: App, moves: [Move], found: Loop) -> List<Section> {
 
 fn describe_parts(app: App, moves: [Move], numbers: Map<MoveId, Int>) -> List<Section> {
   numbers.map((id, number) => {
-    (:nested(first, second) | :replaced(first, second)) =
+    (:nested(first, second) | :relayed(first, second)) =
       moves[id].recipe else panic("a part is longer than one tap")
     section("Part {number}:", tap_lines(app, moves, [first, second], numbers))
   })

@@ -7,9 +7,11 @@ import ./navigation { Taps, after_taps, cost, handler, perform, tap_action, weig
 
 part proofs/respellings
 
-// The same action, except that a return may have another result.
+// The same action, except that a `return` or a `back to` may have another result.
 spec fn is_alike(written: Action, meant: Action) -> Bool {
-  written == meant or (written is :back(_) and meant is :back(_))
+  written == meant
+    or (written is :back(_) and meant is :back(_))
+    or (written is :back_to(name, _) and meant is :back_to(same, _) and name == same)
 }
 
 // Each tap and each `on` does what one was written to do, whatever result the `on` now waits for.
@@ -23,8 +25,8 @@ spec fn is_respelled_screen(written: Screen, meant: Screen) -> Bool {
     }
 }
 
-// True of any app that can be had by changing the results on `return` and `on` lines, each line on
-// its own.
+// True of any app that can be had by changing the results on `return`, `back to` and `on` lines,
+// each line on its own.
 spec fn is_respelling(written: App, meant: App) -> Bool {
   meant.start == written.start
     and meant.home == written.home
@@ -77,7 +79,7 @@ fn check_action(app: App, beneath: [Int?], screen: ScreenId, most: Int, action: 
     :push(target) => allows(beneath, target, most + app.screens[screen].cost)
     :replace(target) => allows(beneath, target, most)
     :home => allows(beneath, app.home, 0)
-    :back(_) => true
+    :back(_) | :back_to(_, _) => true
   }
 }
 

@@ -1,5 +1,5 @@
 // A route is a list of pushes, replaces and trips home, each made on the screen that the one before
-// it opened. It never needs a return, since those happen inside its moves.
+// it opened. It never needs to return or go back, since that happens inside its moves.
 import ./app { App, ScreenId }
 import ./moves { Move, MoveId, add_counts }
 import ./summaries { Summaries }
@@ -24,7 +24,7 @@ pub fn shortest(
     if arrivals[arrival.screen] is not none { continue }
     arrivals[arrival.screen] = arrival
     for action, id in summaries.by_screen[arrival.screen].onward {
-      screen = app.target(action) else panic("an onward move isn't a return")
+      screen = app.target(action) else panic("an onward move opens a screen")
       if arrivals[screen] is not none or not allows(summaries.moves[id]) { continue }
       tap_count = add_counts(arrival.tap_count, summaries.moves[id].tap_count)
       queue.push(Arrival { screen, tap_count, last: id }, comes_first)

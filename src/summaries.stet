@@ -1,6 +1,6 @@
 // Works out all that each screen can do, counting what happens in the flows that it opens.
 //
-// Taps give the first moves, and a move that opens a screen joins with one that returns from it to
+// Taps give the first moves, and a move that opens a screen joins with one that leaves it, to
 // give another. Taking the shortest candidate first, as Dijkstra's algorithm does, finds each move
 // by its fewest taps.
 import ./app { Action, App, Result, ScreenId }
@@ -8,19 +8,28 @@ import ./moves { Move, MoveId, add_counts }
 
 pub data Summary {
   returns: Map<Result, MoveId> = Map(),  // the ways that the flow which starts here can return
-  onward: Map<Action, MoveId> = Map(),   // the screen's pushes and replaces, and going home
+  // Each `back to` that the flow can make with no screen of that name beneath, inside the flow.
+  goes_back: Map<(ScreenId, Result), MoveId> = Map(),
+  onward: Map<Action, MoveId> = Map(),  // the screen's pushes and replaces, and going home
 }
 
 pub data Summaries { moves: List<Move>, by_screen: List<Summary> }
 
 pub fn Summary.can(self, action: Action) -> Bool {
-  if action is :back(result) { @returns.has(result) } else { @onward.has(action) }
+  match action {
+    :back(result) => @returns.has(result)
+    :back_to(name, result) => @goes_back.has((name, result))
+    else => @onward.has(action)
+  }
 }
 
-// Whether the summaries have a screen open some flow that returns this result.
-pub spec fn may_receive(by_screen: [Summary], screen: Int, outcome: Str) -> Bool {
+// Whether the summaries have a screen open some flow that comes back to it with this result.
+pub spec fn may_receive(by_screen: [Summary], screen: Int, outcome: Result) -> Bool {
   0 <= screen < by_screen.size and any action, _ in by_screen[screen].onward {
-    action is :push(target) and target < by_screen.size and by_screen[target].returns.has(outcome)
+    action is :push(target)
+      and target < by_screen.size
+      and (by_screen[target].returns.has(outcome)
+        or by_screen[target].goes_back.has((screen, outcome)))
   }
 }
 
@@ -32,7 +41,11 @@ fn Summaries.received_by(self, screen: ScreenId) -> Set<Result> {
 
   var results = Set<Result>()
   for action, _ in @by_screen[screen].onward {
-    if action is :push(target) { results.extend(@by_screen[target].returns.keys()) }
+    :push(target) = action else continue
+    results.extend(@by_screen[target].returns.keys())
+    for (name, outcome), _ in @by_screen[target].goes_back {
+      if name == screen { _ = results.add(outcome) }
+    }
   }
 
   results
@@ -65,17 +78,18 @@ pub fn summarize(app: App) -> Summaries {
     moves.push(move)
 
     edit summary = by_screen[move.screen]
-    if move.action is :back(result) {
-      summary.returns[result] = id
-    } else {
-      summary.onward[move.action] = id
+    match move.action {
+      :back(result) => summary.returns[result] = id
+      :back_to(name, result) => summary.goes_back[(name, result)] = id
+      else => summary.onward[move.action] = id
     }
 
     pairs: List<(MoveId, MoveId)> = match move.action {
-      :back(_) => openers[move.screen].map(opener => (opener, id))
+      :back(_) | :back_to(_, _) => openers[move.screen].map(opener => (opener, id))
       :push(target) | :replace(target) => {
         openers[target].push(id)
         by_screen[target].returns.map((_, closer) => (id, closer))
+          + by_screen[target].goes_back.map((_, closer) => (id, closer))
       }
       :home => []
     }
@@ -89,21 +103,19 @@ pub fn summarize(app: App) -> Summaries {
   Summaries { moves, by_screen }
 }
 
-// The move that opens a screen and then returns from it. There's none if the result has no handler,
-// since the user is then just back where they began.
+// The move that opens a screen and then leaves it. There's none if the result is dropped, since the
+// user is then just back where they began.
 fn join(app: App, moves: [Move], opener: MoveId, closer: MoveId) -> Move? {
   screen = moves[opener].screen
   tap_count = add_counts(moves[opener].tap_count, moves[closer].tap_count)
-  match (moves[opener].action, moves[closer].action) {
-    (:push(_), :back(result)) => {
-      action = try app.screens[screen].handlers.get(result)
-      Move { screen, action, recipe: :nested(opener, closer), tap_count }
-    }
-    (:replace(_), :back(result)) => {
-      Move { screen, action: :back(result), recipe: :replaced(opener, closer), tap_count }
-    }
-    else => panic("an opener pushes or replaces, and a closer returns")
+  exit = moves[closer].action
+  (:back(result) | :back_to(_, result)) = exit else panic("a closer returns or goes back")
+  if not moves[opener].is_revealed_by(exit) {
+    return Move { screen, action: exit, recipe: :relayed(opener, closer), tap_count }
   }
+
+  action = try app.screens[screen].handlers.get(result)
+  Move { screen, action, recipe: :nested(opener, closer), tap_count }
 }
 
 // Candidate moves, shortest first. Ties go to the earliest, so reports follow the description.

@@ -18,6 +18,9 @@ const words: List<Text> = [
   "push",
   "replace",
   "return",
+  "back",
+  "to",
+  "with",
   "12",
   "MB",
   "5KB",
@@ -54,11 +57,13 @@ pub fn awkward_app(edit rng: random.Rng) -> App {
 }
 
 fn any_action(edit rng: random.Rng, screen_count: Int) -> Action {
-  match rng.below(5) {
+  match rng.below(7) {
     0 => :push(rng.below(screen_count))
     1 => :replace(rng.below(screen_count))
     2 => :back(words[rng.below(words.size)])
     3 => :back("")
+    4 => :back_to(rng.below(screen_count), words[rng.below(words.size)])
+    5 => :back_to(rng.below(screen_count), "")
     else => :home
   }
 }
@@ -105,6 +110,10 @@ fn trigger(edit rng: random.Rng, app: App, keyword: Str, cause: Str, action: Act
     :push(target) => spaced(edit rng, ["push", app.screens[target].name])
     :replace(target) => spaced(edit rng, ["replace", app.screens[target].name])
     :back(result) => spaced(edit rng, ["return", result])
+    :back_to(target, result) => {
+      with_word = if result.is_empty() { "" } else { "with" }
+      spaced(edit rng, ["back", "to", app.screens[target].name, with_word, result])
+    }
     :home => "home"
   }
 

@@ -45,7 +45,7 @@ spec fn covers_action(
       and expects(app, evidence, screen, target)
     :replace(target) => is_allowed(evidence, target, most) and inherits(evidence, screen, target)
     :home => is_allowed(evidence, app.home, 0)
-    :back(_) => true
+    :back(_) | :back_to(_, _) => true
   }
 }
 

@@ -11,7 +11,7 @@ spec fn covers_action(app: App, beneath: [Int?], screen: Int, most: Int, action:
     :push(target) => is_allowed(beneath, target, most + cost(app, screen))
     :replace(target) => is_allowed(beneath, target, most)
     :home => is_allowed(beneath, app.home, 0)
-    :back(_) => true
+    :back(_) | :back_to(_, _) => true
   }
 }
 
