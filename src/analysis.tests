@@ -149,7 +149,7 @@ test "the same holds for any seed" (shape: Shape, seed: u32) {
   check_against_phone(sample_app(shape, seed))
 }
 
-// The same app, with a result drawn afresh for each `return` and each `on`.
+// The same app, with a result drawn afresh for each `return`, each `back to` and each `on`.
 fn respell(edit rng: random.Rng, take app: App) -> App {
   for edit screen in app.screens {
     for _, edit action in screen.taps { respell_return(edit rng, edit action) }
@@ -166,6 +166,9 @@ fn respell(edit rng: random.Rng, take app: App) -> App {
 
 fn respell_return(edit rng: random.Rng, edit action: Action) {
   if action is :back(_) { action = :back(spellings[rng.below(spellings.size)]) }
+  if action is :back_to(name, _) {
+    action = :back_to(name, spellings[rng.below(spellings.size)])
+  }
 }
 
 const spellings: List<Text> = ["yes", "no", "later"]

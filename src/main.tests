@@ -381,6 +381,131 @@ test "a direction mark is shown in a loop's table as it is in the taps" with sce
   })
 }
 
+test "`back to` leaves a whole flow at once" with scenarios {
+  input = """
+    screen Home 14 MB
+      tap Scan -> push Scanner
+      on paid -> push Receipt
+    screen Scanner 48 MB
+      tap Code found -> push Amount
+    screen Amount 6 MB
+      tap Pay -> push Pin
+      on ok -> back to Home with paid
+      tap Cancel -> back to Home
+    screen Pin 800 KB
+      tap Enter -> return ok
+    screen Receipt 9.5 MB
+      tap Share -> push Share
+    screen Share 50 MB
+    """
+  stdout = """
+    Bounded: the stack holds at most 73.5 MB.
+
+    Heaviest stack, bottom first:
+      Home      14 MB
+      Receipt  9.5 MB
+      Share     50 MB
+
+    Taps from launch:
+      1. On Home, tap Scan
+      2. On Scanner, tap Code found
+      3. On Amount, tap Pay
+      4. On Pin, tap Enter
+      5. On Receipt, tap Share
+
+    How each nested flow can return:
+      Scanner goes back to Home
+      Scanner goes back to Home with paid
+      Amount goes back to Home
+      Amount goes back to Home with paid
+      Pin returns ok
+      Receipt never returns
+      Share never returns
+
+    """
+  with_tool(() => {
+    expect run_command("", input: input) == CommandResult { stdout }
+  })
+}
+
+test "the screens that `back to` passes get no result" with scenarios {
+  input = """
+    screen Home 10 MB
+      tap Send -> push Amount
+    screen Amount 6 MB
+      tap Pay -> push Pin
+      on paid -> push Offer
+    screen Pin 1 MB
+      tap Change amount -> back to Amount
+      tap Enter -> back to Home with paid
+      tap Cancel -> return
+    screen Offer 40 MB
+    """
+  stdout = """
+    Unsure: the stack holds at most 17 MB as written, but a result never arrives.
+
+    Heaviest stack, bottom first:
+      Home    10 MB
+      Amount   6 MB
+      Pin      1 MB
+
+    Taps from launch:
+      1. On Home, tap Send
+      2. On Amount, tap Pay
+
+    How each nested flow can return:
+      Amount goes back to Home with paid
+      Pin returns (no result)
+      Pin goes back to Home with paid
+      Pin goes back to Amount
+
+    Not counted:
+      Amount never receives paid
+      Offer is never shown
+
+    """
+  with_tool(() => {
+    expect run_command("", input: input) == CommandResult { exit_code: 3, stdout }
+  })
+}
+
+test "a loop may go back, and grow from the screen that it reveals" with scenarios {
+  input = """
+    screen Home 10 MB
+      tap Send -> push Amount
+    screen Amount 6 MB
+      tap Next -> push Confirm
+      on again -> push Amount
+    screen Confirm 8 MB
+      tap Pay -> push Receipt
+    screen Receipt 9.5 MB
+      tap Pay again -> back to Amount with again
+    """
+  stdout = """
+    Unbounded: a loop adds 6 MB each time it's repeated.
+
+    Taps from launch:
+      1. On Home, tap Send
+
+    Then repeat:
+      1. On Amount, tap Next
+      2. On Confirm, tap Pay
+      3. On Receipt, tap Pay again
+
+    Left beneath Amount each time:
+      Amount  6 MB
+
+    How each nested flow can return:
+      Amount never returns
+      Confirm goes back to Amount with again
+      Receipt goes back to Amount with again
+
+    """
+  with_tool(() => {
+    expect run_command("", input: input) == CommandResult { exit_code: 1, stdout }
+  })
+}
+
 test "the help gives the exit code for an unsure answer" with scenarios {
   with_tool(() => {
     expect run_command("--help").stdout.contains("Exits with 3 if")
@@ -400,5 +525,17 @@ test "trouble exits with 2, and prints no report" with scenarios {
     expect run_command("binary") == trouble("line 1: the description isn't UTF-8 text")
     expect run_command("payments.nav pay-again.nav")
       is CommandResult { exit_code: 2, stdout: "", .. }
+  })
+}
+
+test "a mistake in a `back to` is refused with its line" with scenarios {
+  home = "screen Home 10 MB\n  tap Send -> push Pay\n"
+  forms = "push SCREEN, replace SCREEN, return, return RESULT, back to SCREEN, "
+    + "back to SCREEN with RESULT or home"
+  with_tool(() => {
+    expect run_command("", input: "{home}screen Pay 6 MB\n  tap Cancel -> back to Hmoe\n")
+      == trouble(`line 4: there is no screen named "Hmoe"`)
+    input = "{home}  on paid -> home\nscreen Pay 6 MB\n  tap Done -> back to Home paid\n"
+    expect run_command("", input: input) == trouble("line 5: expected {forms}")
   })
 }

@@ -97,18 +97,66 @@ pub fn events_from(app: App, explored: Map<Phone, Int>) -> Map<Event, Int> {
   taps_to
 }
 
+// Each `back to` that misses in the flow which starts at a screen, if nothing is beneath that flow,
+// with the fewest taps to it.
+pub fn ways_back(app: App, screen: Int) -> Map<(Int, Text), Int> {
+  var explored = explore(app, screen, ample_depth), taps_to = Map<(Int, Text), Int>()
+  explored.retain((phone, _) => not phone.went_home)
+  for event, tap_count in events_from(app, explored) {
+    :missed(_, name, result) = event else continue
+    edit fewest = taps_to.get_or_insert((name, result), tap_count)
+    fewest = min(fewest, tap_count)
+  }
+
+  taps_to
+}
+
 // Exploring this deep finds all that the tests' sample apps can do. It can take more than an app's
 // screens, since a flow that opens itself may return a result only by passing it down several
 // copies.
 pub const ample_depth = 9
 
-pub type Shape = tangled | layered
+pub type Shape = tangled | layered | tangled_going_back | layered_going_back
 
 pub fn sample_app(shape: Shape, seed: Int) -> App {
   match shape {
     :tangled => tangled_app(seed)
     :layered => layered_app(seed)
+    :tangled_going_back => going_back(tangled_app(seed), seed)
+    :layered_going_back => going_back(layered_app(seed), seed)
   }
+}
+
+// The same app, with about a third of its returns turned into `back to`s.
+pub fn going_back(take app: App, seed: Int) -> App {
+  var rng = random.new(seed + 1), openers = List.filled(app.screens.size, List<ScreenId>())
+  for id, screen in app.screens {
+    for action in screen.taps.values() + screen.handlers.values() {
+      if action is :push(target) | :replace(target) { openers[target].push(id) }
+    }
+  }
+
+  for id, edit screen in app.screens {
+    for _, edit action in screen.taps { action = maybe_back_to(edit rng, openers, id, action) }
+    for _, edit action in screen.handlers { action = maybe_back_to(edit rng, openers, id, action) }
+  }
+
+  app
+}
+
+// Mostly names a screen that leads to this one, or nearly every `back to` would miss.
+fn maybe_back_to(
+  edit rng: random.Rng,
+  openers: [List<ScreenId>],
+  from: ScreenId,
+  action: Action,
+) -> Action {
+  :back(result) = action else return action
+  if rng.below(3) > 0 { return action }
+  if rng.below(6) == 0 { return :back_to(rng.below(openers.size), result) }
+  var name = from
+  for _ in 0..rng.between(1, 3) { name = rng.choice(openers[name]) else name }
+  :back_to(name, result)
 }
 
 // An app of up to five screens. Most pushes lead to a later screen, or nearly every app would loop.

@@ -97,14 +97,26 @@ fn flow_lines(app: App, survey: Survey) -> List<Text> {
     }
   }
 
-  pushed.keys().sorted().map(id => {
-    results = survey.summaries.by_screen[id].returns.keys().sorted()
-    "{app.screens[id].name} {describe_results(results)}"
-  })
+  var lines = List<Text>()
+  for id in pushed.keys().sorted() {
+    flow = app.screens[id].name
+    summary = survey.summaries.by_screen[id]
+    if not summary.returns.is_empty() {
+      lines.push("{flow} {describe_results(summary.returns.keys().sorted())}")
+    } else if summary.goes_back.is_empty() {
+      lines.push("{flow} never returns")
+    }
+
+    for (name, result) in summary.goes_back.keys().sorted() {
+      ending = if result.is_empty() { "" } else { " with {result}" }
+      lines.push("{flow} goes back to {app.screens[name].name}{ending}")
+    }
+  }
+
+  lines
 }
 
 fn describe_results(results: [Result]) -> Text {
-  if results.is_empty() { return "never returns" }
   "returns " + results.map(each => if each.is_empty() { "(no result)" } else { each }).join(", ")
 }
 

@@ -1,6 +1,8 @@
 // These tests read a report as a developer would, and make its taps on the model phone.
 import ./description
-import ./phone { Phone, Shape, ample_depth, events_from, explore, large_app, sample_app }
+import ./phone {
+  Phone, Shape, ample_depth, events_from, explore, going_back, large_app, sample_app, ways_back,
+}
 
 fn report_on(app: App) -> Text { write(app, analysis.analyze(app)) }
 
@@ -79,9 +81,10 @@ test "the printed taps give the printed numbers" {
 // No phone could list these apps' stacks, but each run checks its own answer, and panics if it's
 // wrong.
 test "a larger app gets an answer too, and its printed taps give the printed numbers" {
+  goes_back = each(false, true)
   var bounded_count = 0
   for seed in 0..500 {
-    app = large_app(seed)
+    app = if goes_back { going_back(large_app(seed), seed) } else { large_app(seed) }
     check_report(app)
     if analysis.analyze(app).verdict is :bounded(peak) | :unsure(peak) and peak.stack.size > 5 {
       bounded_count += 1
@@ -209,8 +212,8 @@ test "a route with more taps than an Int can count gets a short report" {
   expect report.lines().size < 2000
 }
 
-// What a phone finds that the flow which starts at a screen can return, in a report's words.
-fn flow_on_phone(app: App, screen: Int) -> Text {
+// The ways that a phone finds out of the flow which starts at a screen, in a report's words.
+fn flow_on_phone(app: App, screen: Int) -> List<Text> {
   var results = Set<Text>()
   for phone, _ in explore(app, screen, ample_depth) {
     if phone.result is some(result) and not phone.went_home {
@@ -218,13 +221,14 @@ fn flow_on_phone(app: App, screen: Int) -> Text {
     }
   }
 
-  ending = if results.is_empty() {
-    "never returns"
-  } else {
-    "returns {results.keys().sorted().join(", ")}"
+  var endings = List<Text>()
+  if not results.is_empty() { endings.push("returns {results.keys().sorted().join(", ")}") }
+  for (name, result) in ways_back(app, screen).keys().sorted() {
+    endings.push("goes back to {app.screens[name].name} with {result}".trim_suffix(" with "))
   }
 
-  "{app.screens[screen].name} {ending}"
+  if endings.is_empty() { endings.push("never returns") }
+  endings.map(ending => "{app.screens[screen].name} {ending}")
 }
 
 fn check_flows_and_unused(app: App) {
@@ -233,7 +237,7 @@ fn check_flows_and_unused(app: App) {
   var flows = List<Text>(), unused = List<Text>()
   for id, screen in app.screens {
     if events.any((event, _) => event is :pushed(_, target) and target == id) {
-      flows.push(flow_on_phone(app, id))
+      flows.append(flow_on_phone(app, id))
     }
 
     if not explored.any((phone, _) => phone.stack.last() == id) {

@@ -1,6 +1,6 @@
 import ./description
 import ./labels { labels }
-import ./phone { Phone, Shape, ample_depth, explore, sample_app }
+import ./phone { Phone, Shape, ample_depth, explore, sample_app, ways_back }
 
 // The results that the first screen's flow can return, each with its taps.
 fn ways_to_return(text: Str) -> List<Text> {
@@ -53,6 +53,12 @@ fn check_against_phone(app: App) {
       expect taps.size == summaries.moves[id].tap_count
     }
 
+    on_phone = ways_back(app, screen)
+    expect summary.goes_back.size == on_phone.size
+    for (name, result), id in summary.goes_back {
+      expect on_phone.get((name, result)) == summaries.moves[id].tap_count
+    }
+
     for phone, tap_count in explore(app, screen, ample_depth) {
       if phone.result is some(result) and not phone.went_home {
         expect summary.returns.get(result) is some(id)
@@ -62,7 +68,7 @@ fn check_against_phone(app: App) {
   }
 }
 
-test "every summarized return happens on a phone, and a phone finds no other or shorter one" {
+test "every summarized way out happens on a phone, and a phone finds no other or shorter one" {
   shape = each(Shape.all)
   for seed in 0..1000 { check_against_phone(sample_app(shape, seed)) }
 }
