@@ -2,7 +2,7 @@ import random
 import ./app { Action }
 import ./description
 import ./labels { labels }
-import ./phone { Phone, Shape, ample_depth, events_from, explore, sample_app }
+import ./phone { Event, Phone, Shape, ample_depth, events_from, explore, sample_app }
 
 // The peak as "kilobytes: stack, by taps".
 fn peak_of(text: Str) -> Text {
@@ -189,11 +189,26 @@ test "if an app is called bounded, a phone finds no heavier stack however it's r
   for seed in 0..5000 { check_respellings(sample_app(shape, seed), seed) }
 }
 
-test "an unsure app is bounded once each `on` that a phone can't fire is removed" {
+// The same app, without each `back to` that a phone can make miss.
+fn without_misses(take app: App) -> App {
+  events = events_from(app, explore(app, app.start, ample_depth))
+  for id, edit screen in app.screens {
+    screen.taps.retain((_, action) => not can_miss(events, id, action))
+    screen.handlers.retain((_, action) => not can_miss(events, id, action))
+  }
+
+  app
+}
+
+fn can_miss(events: Map<Event, Int>, screen: Int, action: Action) -> Bool {
+  action is :back_to(name, result) and events.has(:missed(screen, name, result))
+}
+
+test "an unsure app with no miss is bounded once each `on` that a phone can't fire is removed" {
   shape = each(Shape.all)
   var unsure_count = 0
   for seed in 0..2000 {
-    var app = sample_app(shape, seed)
+    var app = without_misses(sample_app(shape, seed))
     :unsure(before) = analyze(app).verdict else continue
     unsure_count += 1
     events = events_from(app, explore(app, app.start, ample_depth))

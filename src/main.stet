@@ -8,6 +8,7 @@ import ./description
 import ./doubts
 import ./format
 import ./loops
+import ./misses
 import ./report
 import ./respellings
 
@@ -18,7 +19,8 @@ const exit_unsure = 3
 
 // Finds the heaviest back stack that an app can build, or a loop that grows it forever.
 // Exits with 0 if the stack is bounded, with 1 if it isn't, and with 2 for any trouble.
-// Exits with 3 if it's bounded as written, but an `on` never fires, so a result may be misspelled.
+// Exits with 3 if it's bounded as written, but an `on` never fires, so a result may be misspelled,
+// or a `back to` can miss, because the screen that it names isn't beneath.
 data Options {
   file: cli.FileOrDash?,  // the app's description, or standard input if there's none
 }
@@ -43,16 +45,19 @@ fn main() -> u8 {
   claim (not io.Reader.read_all called and any cli.report returned code { result == code })
     or result == 2
     or (io.write_stdout returned _ and any analyze(described) returned found {
-      match found.verdict {
-        :bounded(peak) => result == 0
-          and ceiling.is_never_exceeded(described, peak.kilobytes)
-          and respellings.never_exceed(described, peak.kilobytes)
-        :unsure(peak) => result == 3
-          and ceiling.is_never_exceeded(described, peak.kilobytes)
-          and doubts.has_unfired_handler(described)
-        :unbounded(growing) =>
-          result == 1 and loops.grows_forever(described, found.survey.summaries.moves, growing)
-      }
+      (if found.miss is some(miss) {
+        misses.is_produced(described, found.survey.summaries.moves, miss)
+      })
+        and match found.verdict {
+          :bounded(peak) => result == 0
+            and ceiling.is_never_exceeded(described, peak.kilobytes)
+            and respellings.never_exceed(described, peak.kilobytes)
+          :unsure(peak) => result == 3
+            and ceiling.is_never_exceeded(described, peak.kilobytes)
+            and (found.miss is not none or doubts.has_unfired_handler(described))
+          :unbounded(growing) =>
+            result == 1 and loops.grows_forever(described, found.survey.summaries.moves, growing)
+        }
     })
 
   claim never uses Console except [cli.read, cli.report, io.write_stdout]

@@ -508,7 +508,8 @@ test "a loop may go back, and grow from the screen that it reveals" with scenari
 
 test "the help gives the exit code for an unsure answer" with scenarios {
   with_tool(() => {
-    expect run_command("--help").stdout.contains("Exits with 3 if")
+    help = run_command("--help").stdout
+    expect help.contains("Exits with 3 if") and help.contains("can miss")
   })
 }
 

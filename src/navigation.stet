@@ -92,6 +92,25 @@ pub spec fn ends_by_delivering(app: App, labels: [Text], screen: Int, outcome: S
   delivers(app, stack, action, screen, outcome)
 }
 
+// The screen that misses while the top screen performs an action, and the name that it misses. That
+// includes a miss by a handler which the action fires.
+pub spec fn miss_during(app: App, stack: [Int], action: Action) -> (Int, Int)? {
+  decreases stack.size
+
+  top = try stack.last()
+  if action is :back_to(name, _) and not stack[..stack.size - 1].has(name) { return (top, name) }
+  (:back(outcome) | :back_to(_, outcome)) = action else return none
+  left = uncovered(stack, action)
+  miss_during(app, left, try handler(app, try left.last(), outcome))
+}
+
+// The miss that the last of these taps causes, if any.
+pub spec fn last_miss(app: App, stack: [Int], labels: [Text]) -> (Int, Int)? {
+  last = try labels.last()
+  before = after_taps(app, stack, labels[..labels.size - 1])
+  miss_during(app, before, try tap_action(app, try before.last(), last))
+}
+
 // A return removes just the top screen. The one directly beneath is then showing, and it alone is
 // offered the result.
 pub proof fn return_reveals_the_screen_beneath(

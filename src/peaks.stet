@@ -12,9 +12,6 @@ pub data Peak {
   route: Route,           // from launch
 }
 
-// A screen that can be alone on the stack, and how to get there.
-type Bottom { screen: ScreenId, route: Route }
-
 // For each screen, the most memory that can be beneath it, or none if it's never shown.
 //
 // With no growing loop, only replaces link the screens of a group, so they share one answer. Every
@@ -67,7 +64,7 @@ fn heaviest_route(app: App, survey: Survey, beneath: [Int?]) -> Route {
   kilobytes = totals.filter_map(total => total).max() else panic("the first screen is shown")
 
   var candidates = List<Route>()
-  for bottom in bottoms(app, survey) {
+  for bottom in survey.bottoms(app) {
     if beneath[bottom.screen] != 0 { continue }
     climbs = routes.shortest(app, survey.summaries, bottom.screen, move => {
       keeps_up(app, beneath, move)
@@ -91,15 +88,4 @@ fn heaviest_route(app: App, survey: Survey, beneath: [Int?]) -> Route {
 fn keeps_up(app: App, beneath: [Int?], move: Move) -> Bool {
   (:push(target) | :replace(target)) = move.action else return false
   beneath[move.screen] is some(most) and beneath[target] == most + weight_kept(app, move)
-}
-
-fn bottoms(app: App, survey: Survey) -> List<Bottom> {
-  moves = survey.summaries.moves
-  var found: List<Bottom> = [Bottom { screen: app.start, route: [] }]
-  if survey.from_start.nearest_move(moves, move => move.action is :home) is some(id) {
-    route = survey.from_start.to(moves, moves[id].screen) + [id]
-    found.push(Bottom { screen: app.home, route })
-  }
-
-  found
 }

@@ -5,6 +5,7 @@ import ./analysis { Analysis }
 import ./app { App, Result, ScreenId }
 import ./loops { Loop }
 import ./memory
+import ./misses { Miss }
 import ./moves { Move, MoveId, split }
 import ./parts
 import ./peaks { Peak }
@@ -14,14 +15,24 @@ data Section { title: Text, lines: List<Text> }
 
 pub fn write(app: App, analysis: Analysis) -> Text {
   moves = analysis.survey.summaries.moves
+  numbers = parts.choose(moves, listed_moves(analysis))
   var sections = match analysis.verdict {
-    :bounded(peak) => describe_peak(app, moves, peak, "Bounded: {describe_limit(peak)}.")
+    :bounded(peak) => describe_peak(app, moves, peak, numbers, "Bounded: {describe_limit(peak)}.")
     :unsure(peak) => {
-      headline = "Unsure: {describe_limit(peak)} as written, but a result never arrives."
-      describe_peak(app, moves, peak, headline)
+      doubt = if analysis.miss is none {
+        "a result never arrives"
+      } else {
+        "going back can miss its screen"
+      }
+
+      headline = "Unsure: {describe_limit(peak)} as written, but {doubt}."
+      describe_peak(app, moves, peak, numbers, headline)
     }
-    :unbounded(found) => describe_loop(app, moves, found)
+    :unbounded(found) => describe_loop(app, moves, found, numbers)
   }
+
+  if analysis.miss is some(miss) { sections.push(describe_miss(app, moves, miss, numbers)) }
+  sections.append(describe_parts(app, moves, numbers))
 
   flows = flow_lines(app, analysis.survey)
   if not flows.is_empty() {
@@ -35,26 +46,44 @@ pub fn write(app: App, analysis: Analysis) -> Text {
 
 fn describe_limit(peak: Peak) -> Text { "the stack holds at most {memory.format(peak.kilobytes)}" }
 
-fn describe_peak(app: App, moves: [Move], peak: Peak, headline: Str) -> List<Section> {
-  numbers = parts.choose(moves, peak.route)
-  sections: List<Section> = [
+// All the moves whose taps the report lists, which share one set of parts.
+fn listed_moves(analysis: Analysis) -> List<MoveId> {
+  var listed = match analysis.verdict {
+    :bounded(peak) | :unsure(peak) => copy peak.route
+    :unbounded(found) => found.lead_in + found.repeated
+  }
+
+  if analysis.miss is some(miss) { listed.extend(miss.steps) }
+  listed
+}
+
+fn describe_peak(
+  app: App,
+  moves: [Move],
+  peak: Peak,
+  numbers: Map<MoveId, Int>,
+  headline: Str,
+) -> List<Section> {
+  [
     section(headline, []),
     section("Heaviest stack, bottom first:", stack_lines(app, peak.stack)),
     section("Taps from launch:", tap_lines(app, moves, peak.route, numbers)),
   ]
-  sections + describe_parts(app, moves, numbers)
 }
 
-fn describe_loop(app: App, moves: [Move], found: Loop) -> List<Section> {
-  numbers = parts.choose(moves, found.lead_in + found.repeated)
+fn describe_loop(app: App, moves: [Move], found: Loop, numbers: Map<MoveId, Int>) -> List<Section> {
   name = app.screens[found.screen].name
-  sections: List<Section> = [
+  [
     section("Unbounded: a loop adds {memory.format(found.growth)} each time it's repeated.", []),
     section("Taps from launch:", tap_lines(app, moves, found.lead_in, numbers)),
     section("Then repeat:", tap_lines(app, moves, found.repeated, numbers)),
     section("Left beneath {name} each time:", stack_lines(app, found.left_behind)),
   ]
-  sections + describe_parts(app, moves, numbers)
+}
+
+fn describe_miss(app: App, moves: [Move], miss: Miss, numbers: Map<MoveId, Int>) -> Section {
+  what = "{app.screens[miss.screen].name} misses {app.screens[miss.name].name}"
+  section("{what} after these taps from launch:", tap_lines(app, moves, miss.steps, numbers))
 }
 
 fn describe_parts(app: App, moves: [Move], numbers: Map<MoveId, Int>) -> List<Section> {

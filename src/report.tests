@@ -1,7 +1,8 @@
 // These tests read a report as a developer would, and make its taps on the model phone.
 import ./description
 import ./phone {
-  Phone, Shape, ample_depth, events_from, explore, going_back, large_app, sample_app, ways_back,
+  Event, Phone, Shape, ample_depth, events_from, explore, going_back, large_app, sample_app,
+  ways_back,
 }
 
 fn report_on(app: App) -> Text { write(app, analysis.analyze(app)) }
@@ -16,20 +17,34 @@ fn lines_under(report: Str, title: Str) -> List<Text> {
   []
 }
 
-fn follow_steps(edit phone: Phone, app: App, report: Str, title: Str) {
+// Returns what happened during the last tap.
+fn follow_steps(edit phone: Phone, app: App, report: Str, title: Str) -> List<Event> {
   steps = lines_under(report, title)
   expect not steps.is_empty()
+  var events = List<Event>()
   for index, line in steps {
     if line == "(none)" { continue }
     words = line.words().list()
     expect words[..2] == ["{index + 1}.", "On"]
     expect words[2] == "{app.screens[phone.stack[phone.stack.size - 1]].name},"
-    match words[3..] {
-      ["tap", label] => _ = phone.tap(app, label)
+    events = match words[3..] {
+      ["tap", label] => phone.tap(app, label)
       ["do", "part", number] => follow_steps(edit phone, app, report, "Part {number}:")
       else => panic("that isn't a step")
     }
   }
+
+  events
+}
+
+// Expects the taps that are listed for a miss to end in it. Returns whether there are any.
+fn check_miss(app: App, report: Str) -> Bool {
+  title = report.lines().first_where(line => line.contains(" misses ")) else return false
+  var phone = Phone { stack: [app.start] }
+  expect follow_steps(edit phone, app, report, title).last() is some(:missed(screen, name, _))
+    and title
+      == "{app.screens[screen].name} misses {app.screens[name].name} after these taps from launch:"
+  true
 }
 
 // Expects the table below a title to list just these screens, in order and with their costs.
@@ -42,12 +57,15 @@ fn check_report(app: App) {
   report = report_on(app)
   headline = report.lines()[0]
   var phone = Phone { stack: [app.start] }
-  follow_steps(edit phone, app, report, "Taps from launch:")
+  _ = follow_steps(edit phone, app, report, "Taps from launch:")
+  can_miss = check_miss(app, report)
 
   if not headline.starts_with("Unbounded") {
     peak = memory.format(phone.weight(app))
     expect headline
-      == if report.contains(" never receives ") {
+      == if can_miss {
+        "Unsure: the stack holds at most {peak} as written, but going back can miss its screen."
+      } else if report.contains(" never receives ") {
         "Unsure: the stack holds at most {peak} as written, but a result never arrives."
       } else {
         "Bounded: the stack holds at most {peak}."
@@ -59,7 +77,7 @@ fn check_report(app: App) {
 
   for _ in 0..3 {
     before = copy phone
-    follow_steps(edit phone, app, report, "Then repeat:")
+    _ = follow_steps(edit phone, app, report, "Then repeat:")
     growth = phone.weight(app) - before.weight(app)
     expect growth > 0
     expect headline == "Unbounded: a loop adds {memory.format(growth)} each time it's repeated."
@@ -180,6 +198,27 @@ test "taps that are listed in parts still give the printed numbers" {
   // The long stretch leads to the peak, is inside a loop, or leads to a loop.
   app = doubling_app(levels, each("Big", "Home", "Feed"))
   expect report_on(app).contains("Part 1:") == (levels >= 4)
+  check_report(app)
+}
+
+test "a miss shares its parts with the peak or the loop, and comes before them" {
+  (prize, id, last_title) = each(("Big", 1, "Taps from launch:"), ("Feed", 2, "Left beneath Feed"))
+  var app = doubling_app(6, prize)
+  app.screens[id].taps["leave"] = :back_to(3, "")
+  report = report_on(app)
+  titles = report.split_text("\n\n").map(paragraph => copy paragraph.lines()[0])
+  at = titles.find("{prize} misses A0 after these taps from launch:") else panic("it can miss")
+  expect titles[at - 1].starts_with(last_title) and titles[at + 1] == "Part 1:"
+  expect lines_under(report, titles[at])
+    == lines_under(report, "Taps from launch:") + ["2. On {prize}, tap leave"]
+  check_report(app)
+}
+
+test "a miss may need parts when the peak doesn't" {
+  var app = doubling_app(6, "Big")
+  app.screens[0].handlers["done"] = :back_to(1, "")
+  report = report_on(app)
+  expect report.contains("Home misses Big after") and report.contains("Part 1:")
   check_report(app)
 }
 

@@ -1,7 +1,7 @@
-// What the searches for a loop and for the peak both need to know about an app.
+// What the searches for a loop, for the peak and for a miss need to know about an app.
 import graph
-import ./app { App }
-import ./routes { Routes }
+import ./app { App, ScreenId }
+import ./routes { Route, Routes }
 import ./summaries { Summaries, summarize }
 
 pub data Survey {
@@ -22,4 +22,18 @@ pub fn Survey.new(app: App) -> Survey {
 
   from_start = routes.shortest(app, found, app.start, _ => true)
   Survey { summaries: found, from_start, groups: links.strongly_connected_components() }
+}
+
+// A screen that can be alone on the stack, and how to get there.
+pub data Bottom { screen: ScreenId, route: Route }
+
+pub fn Survey.bottoms(self, app: App) -> List<Bottom> {
+  moves = @summaries.moves
+  var found: List<Bottom> = [Bottom { screen: app.start, route: [] }]
+  if @from_start.nearest_move(moves, move => move.action is :home) is some(id) {
+    route = @from_start.to(moves, moves[id].screen) + [id]
+    found.push(Bottom { screen: app.home, route })
+  }
+
+  found
 }

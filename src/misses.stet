@@ -1,0 +1,60 @@
+// Finds where `back to` can miss. Nothing is beneath the bottom screen, so the misses are just the
+// ways that its flow can go back.
+import ./app { App, ScreenId }
+import ./moves { Move, MoveId, count_taps, route_taps }
+import ./navigation { last_miss }
+import ./replay { all_justified }
+import ./routes { Route }
+import ./survey { Survey }
+
+pub data Miss {
+  screen: ScreenId,
+  name: ScreenId,       // what it goes back to, which isn't beneath it
+  steps: List<MoveId>,  // a route from launch to `screen`, and then its move that goes back
+}
+
+// The last of the miss's taps from launch makes its screen miss its name.
+pub spec fn is_produced(app: App, moves: [Move], miss: Miss) -> Bool {
+  last_miss(app, [app.start], route_taps(moves, miss.steps)) == (miss.screen, miss.name)
+}
+
+// Picks the miss that's the fewest taps from launch.
+pub fn find(app: App, survey: Survey) -> Miss? {
+  proved require all_justified(app, survey.summaries.moves)
+  claim if result is some(miss) { is_produced(app, survey.summaries.moves, miss) }
+
+  moves = survey.summaries.moves
+  var candidates = List<List<MoveId>>()
+  for bottom in survey.bottoms(app) {
+    exits = survey.summaries.by_screen[bottom.screen].goes_back.values()
+    exit = exits.min_by(id => moves[id].tap_count) else continue
+    candidates.push(bottom.route + [exit])
+  }
+
+  var route = try copy candidates.min_by(steps => count_taps(moves, steps))
+  var last = route.pop() else panic("a candidate ends with its way back")
+
+  // Follow the `back to` up to the screen that makes it.
+  while moves[last].recipe is :relayed(opener, closer) {
+    route.push(opener)
+    last = closer
+  }
+
+  confirm(app, moves, route, last)
+}
+
+// Replays the route, to see that the stack doesn't have what the last move goes back to.
+fn confirm(app: App, moves: [Move], route: Route, last: MoveId) -> Miss {
+  proved require all_justified(app, moves)
+  claim is_produced(app, moves, result)
+
+  var stack = replay.follow(app, moves, app.start, route)
+  move = moves[last]
+  :back_to(name, _) = move.action else panic("a miss goes back")
+  if move.recipe is :relayed(_, _) or stack.pop() != move.screen {
+    panic("a miss is made by the top screen")
+  }
+
+  if stack.has(name) { panic("what's missed isn't beneath") }
+  Miss { screen: move.screen, name, steps: route + [last] }
+}
