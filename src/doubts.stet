@@ -29,8 +29,8 @@ pub fn has_cause(app: App, survey: Survey) -> Bool {
   moves = survey.summaries.moves
   for screen in 0..app.screens.size {
     if not survey.from_start.reaches(screen) { continue }
-    missed = survey.summaries.missed_by(app, screen)
-    if missed.is_empty() { continue }
+    unreceived = survey.summaries.unreceived_by(app, screen)
+    if unreceived.is_empty() { continue }
 
     // The search's word that the screen is reached isn't taken on trust.
     route = survey.from_start.to(moves, screen)

@@ -506,6 +506,130 @@ test "a loop may go back, and grow from the screen that it reveals" with scenari
   })
 }
 
+test "a `back to` that can miss doesn't pass, and gets its taps" with scenarios {
+  input = """
+    screen Home 14 MB
+      tap Contacts -> push Chat
+      tap History -> push History
+    screen Chat 9 MB
+      tap A payment -> push Detail
+    screen History 18 MB
+      tap A payment -> push Detail
+    screen Detail 7 MB
+      tap Payee -> back to Chat
+    """
+  stdout = """
+    Unsure: the stack holds at most 39 MB as written, but going back can miss its screen.
+
+    Heaviest stack, bottom first:
+      Home     14 MB
+      History  18 MB
+      Detail    7 MB
+
+    Taps from launch:
+      1. On Home, tap History
+      2. On History, tap A payment
+
+    Detail misses Chat after these taps from launch:
+      1. On Home, tap History
+      2. On History, tap A payment
+      3. On Detail, tap Payee
+
+    How each nested flow can return:
+      Chat never returns
+      History goes back to Chat
+      Detail goes back to Chat
+
+    Not counted:
+      Detail can miss Chat
+
+    """
+  with_tool(() => {
+    expect run_command("", input: input) == CommandResult { exit_code: 3, stdout }
+  })
+}
+
+test "an `on` can miss, and that leads the report even if a result never arrives" with scenarios {
+  input = """
+    start Login
+    home Home
+    screen Login 5 MB
+      tap Send code -> replace Otp
+      on verified -> home
+    screen Otp 2 MB
+      tap Enter -> push Check
+      on ok -> back to Login with verified
+      on late -> back to Home
+    screen Check 1 MB
+      tap Done -> return ok
+    screen Home 14 MB
+    """
+  stdout = """
+    Unsure: the stack holds at most 5 MB as written, but going back can miss its screen.
+
+    Heaviest stack, bottom first:
+      Login  5 MB
+
+    Taps from launch:
+      (none)
+
+    Otp misses Login after these taps from launch:
+      1. On Login, tap Send code
+      2. On Otp, tap Enter
+      3. On Check, tap Done
+
+    How each nested flow can return:
+      Check returns ok
+
+    Not counted:
+      Login never receives verified
+      Otp never receives late
+      Otp can miss Login
+      Home is never shown
+
+    """
+  with_tool(() => {
+    expect run_command("", input: input) == CommandResult { exit_code: 3, stdout }
+  })
+}
+
+test "a growing loop is reported with a miss, and a screen never counts as its own NAME"
+    with scenarios {
+  input = """
+    screen Home 10 MB
+      tap Offers -> push Offer
+    screen Offer 19 MB
+      tap Similar -> push Offer
+      tap Previous -> back to Offer
+    """
+  stdout = """
+    Unbounded: a loop adds 19 MB each time it's repeated.
+
+    Taps from launch:
+      1. On Home, tap Offers
+
+    Then repeat:
+      1. On Offer, tap Similar
+
+    Left beneath Offer each time:
+      Offer  19 MB
+
+    Offer misses Offer after these taps from launch:
+      1. On Home, tap Offers
+      2. On Offer, tap Previous
+
+    How each nested flow can return:
+      Offer goes back to Offer
+
+    Not counted:
+      Offer can miss Offer
+
+    """
+  with_tool(() => {
+    expect run_command("", input: input) == CommandResult { exit_code: 1, stdout }
+  })
+}
+
 test "the help gives the exit code for an unsure answer" with scenarios {
   with_tool(() => {
     help = run_command("--help").stdout

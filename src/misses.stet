@@ -1,5 +1,6 @@
 // Finds where `back to` can miss. Nothing is beneath the bottom screen, so the misses are just the
 // ways that its flow can go back.
+import graph
 import ./app { App, ScreenId }
 import ./moves { Move, MoveId, count_taps, route_taps }
 import ./navigation { last_miss }
@@ -57,4 +58,36 @@ fn confirm(app: App, moves: [Move], route: Route, last: MoveId) -> Miss {
 
   if stack.has(name) { panic("what's missed isn't beneath") }
   Miss { screen: move.screen, name, steps: route + [last] }
+}
+
+// For each screen, the names that its own taps and handlers can miss, in the description's order.
+pub fn names_by_screen(app: App, survey: Survey) -> List<List<ScreenId>> {
+  can_miss = moves_that_can_miss(app, survey)
+  List.filled_by(app.screens.size, id => {
+    var names = Set<ScreenId>()
+    for action in survey.summaries.own_actions(app, id) {
+      :back_to(name, result) = action else continue
+      if can_miss[survey.summaries.by_screen[id].goes_back[(name, result)]] { _ = names.add(name) }
+    }
+
+    names.keys().sorted()
+  })
+}
+
+// Whether each move goes back to a name that can be absent beneath its screen. A bottom screen's
+// do, and so does any that one of those could relay.
+fn moves_that_can_miss(app: App, survey: Survey) -> List<Bool> {
+  by_screen = survey.summaries.by_screen
+  var relays = List<(Int, Int)>()
+  for opener in survey.summaries.moves {
+    (:push(target) | :replace(target)) = opener.action else continue
+    for (name, result), closer in by_screen[target].goes_back {
+      if opener.is_revealed_by(:back_to(name, result)) { continue }
+      relays.push((by_screen[opener.screen].goes_back[(name, result)], closer))
+    }
+  }
+
+  links = graph.Graph.from_edges(survey.summaries.moves.size, relays)
+    else panic("a relay links two moves")
+  links.reached(survey.bottoms(app).flat_map(bottom => by_screen[bottom.screen].goes_back.values()))
 }

@@ -39,7 +39,7 @@ pub fn write(app: App, analysis: Analysis) -> Text {
     sections.push(section("How each nested flow can return:", flows))
   }
 
-  unused = unused_lines(app, analysis.survey)
+  unused = unused_lines(app, analysis)
   if not unused.is_empty() { sections.push(section("Not counted:", unused)) }
   sections.map(each => each.text()).join("\n")
 }
@@ -149,8 +149,11 @@ fn describe_results(results: [Result]) -> Text {
   "returns " + results.map(each => if each.is_empty() { "(no result)" } else { each }).join(", ")
 }
 
-// A misspelled result or a forgotten tap hides screens from the peak, so say what was left out.
-fn unused_lines(app: App, survey: Survey) -> List<Text> {
+// A misspelled result, a forgotten tap or a miss hides screens from the peak, so say what was left
+// out.
+fn unused_lines(app: App, analysis: Analysis) -> List<Text> {
+  survey = analysis.survey
+  missable = analysis.miss.map(_ => misses.names_by_screen(app, survey))
   var lines = List<Text>()
   for id, screen in app.screens {
     if not survey.from_start.reaches(id) {
@@ -158,8 +161,14 @@ fn unused_lines(app: App, survey: Survey) -> List<Text> {
       continue
     }
 
-    for result in survey.summaries.missed_by(app, id) {
+    for result in survey.summaries.unreceived_by(app, id) {
       lines.push("{screen.name} never receives {result}")
+    }
+
+    if missable is some(names) {
+      for name in names[id] {
+        lines.push("{screen.name} can miss {app.screens[name].name}")
+      }
     }
   }
 

@@ -289,6 +289,12 @@ fn check_flows_and_unused(app: App) {
         unused.push("{screen.name} never receives {result}")
       }
     }
+
+    for name, other in app.screens {
+      if events.any((event, _) => event is :missed(by, to, _) and by == id and to == name) {
+        unused.push("{screen.name} can miss {other.name}")
+      }
+    }
   }
 
   report = report_on(app)
@@ -328,4 +334,28 @@ test "a flow is listed only if a push that can happen opens it" {
     "Orphan is never shown",
     "Help is never shown",
   ]
+}
+
+test "each screen that can miss is listed, even if another is a quicker way to that name" {
+  app = description.parse("""
+    screen Home 1 MB
+      tap a -> push A
+    screen Z 1 MB
+    screen A 1 MB
+      tap self -> back to A
+      tap b -> push B
+      tap c -> push C
+      on done -> back to Z
+      on lost -> back to B
+    screen B 1 MB
+      tap z -> back to Z
+      tap other -> back to Z with other
+      tap home -> back to Home
+    screen C 1 MB
+      tap next -> replace D
+    screen D 1 MB
+      tap end -> back to A with done
+    """)
+  expect lines_under(report_on(app), "Not counted:")
+    == ["Z is never shown", "A never receives lost", "A can miss Z", "A can miss A", "B can miss Z"]
 }

@@ -52,7 +52,7 @@ fn Summaries.received_by(self, screen: ScreenId) -> Set<Result> {
 }
 
 // The results that a screen has an `on` for, but that can't come back to it.
-pub fn Summaries.missed_by(self, app: App, screen: ScreenId) -> List<Result> {
+pub fn Summaries.unreceived_by(self, app: App, screen: ScreenId) -> List<Result> {
   claim every outcome in result {
     app.screens[screen].handlers.has(outcome) and not may_receive(@by_screen, screen, outcome)
   }
@@ -60,6 +60,18 @@ pub fn Summaries.missed_by(self, app: App, screen: ScreenId) -> List<Result> {
   if app.screens[screen].handlers.is_empty() { return [] }
   received = @received_by(screen)
   app.screens[screen].handlers.keys().filter(outcome => not received.has(outcome))
+}
+
+// What a screen's own taps do, and its handlers whose results can come back to it.
+pub fn Summaries.own_actions(self, app: App, screen: ScreenId) -> List<Action> {
+  var actions = app.screens[screen].taps.values()
+  if app.screens[screen].handlers.is_empty() { return actions }
+  received = @received_by(screen)
+  for outcome, action in app.screens[screen].handlers {
+    if received.has(outcome) { actions.push(action) }
+  }
+
+  actions
 }
 
 pub fn summarize(app: App) -> Summaries {
