@@ -22,7 +22,12 @@ pub fn analyze(app: App) -> Analysis {
       and ceiling.is_never_exceeded(app, peak.kilobytes)
   }
 
-  claim if result.verdict is :bounded(peak) { respellings.never_exceed(app, peak.kilobytes) }
+  claim if result.verdict is :bounded(peak) {
+    respellings.never_exceed(app, peak.kilobytes)
+      and respellings.never_miss(app)
+      and result.miss is none
+  }
+
   claim if result.verdict is :unsure(_) {
     result.miss is not none or doubts.has_unfired_handler(app)
   }
@@ -50,6 +55,10 @@ pub fn analyze(app: App) -> Analysis {
     return Analysis { survey, verdict: :unsure(peak), miss }
   }
 
-  if not respellings.check(app, beneath, peak.kilobytes) { panic("no spelling hides a stack") }
+  needs = survey.summaries.by_screen.map(summary => summary.names())
+  if not respellings.check(app, respellings.Evidence { beneath, needs }, peak.kilobytes) {
+    panic("no spelling hides a stack or a miss")
+  }
+
   Analysis { survey, verdict: :bounded(peak), miss }
 }

@@ -178,13 +178,13 @@ fn check_respellings(app: App, seed: Int) {
   var rng = random.new(seed)
   for _ in 0..5 {
     meant = respell(edit rng, app)
-    for phone, _ in explore(meant, meant.start, meant.screens.size + 1) {
-      expect phone.weight(meant) <= peak.kilobytes
-    }
+    explored = explore(meant, meant.start, meant.screens.size + 1)
+    for phone, _ in explored { expect phone.weight(meant) <= peak.kilobytes }
+    expect not events_from(meant, explored).any((event, _) => event is :missed(_, _, _))
   }
 }
 
-test "if an app is called bounded, a phone finds no heavier stack however it's respelled" {
+test "if an app is called bounded, a phone finds no heavier stack or miss however it's respelled" {
   shape = each(Shape.all)
   for seed in 0..5000 { check_respellings(sample_app(shape, seed), seed) }
 }

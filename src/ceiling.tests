@@ -37,3 +37,16 @@ test "the check rejects summaries that hide a screen by missing a return" {
   beneath: List<Int?> = [0, 1, 1, none]
   expect not check(app, Evidence { summaries, beneath }, 21)
 }
+
+test "the check rejects summaries that hide a screen by missing a `back to`" {
+  app = description.parse(
+    text
+      .replace("return paid", "back to Home with paid")
+      .replace("replace", each("replace", "push"))
+  )
+  var summaries = summarize(app).by_screen
+  expect check(app, Evidence { summaries, beneath: [0, 1, 11, 1] }, 101)
+  _ = summaries[0].onward.swap_remove(:push(3))
+  for screen in 1..each(1..4) { summaries[screen].goes_back.clear() }
+  expect not check(app, Evidence { summaries, beneath: [0, 1, 11, none] }, 31)
+}

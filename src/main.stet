@@ -52,6 +52,7 @@ fn main() -> u8 {
           :bounded(peak) => result == 0
             and ceiling.is_never_exceeded(described, peak.kilobytes)
             and respellings.never_exceed(described, peak.kilobytes)
+            and respellings.never_miss(described)
           :unsure(peak) => result == 3
             and ceiling.is_never_exceeded(described, peak.kilobytes)
             and (found.miss is not none or doubts.has_unfired_handler(described))

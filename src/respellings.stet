@@ -1,11 +1,16 @@
 // A misspelled result can keep an `on` from firing, so the app that was meant may be heavier than
-// the one that was written. This checks that a limit holds for both, by supposing that every `on`
-// fires.
+// the one that was written, or may miss. This checks that both keep to a limit and never miss, by
+// supposing that every `on` fires.
 import ./app { Action, App, Screen, ScreenId }
 import ./ceiling { is_never_exceeded }
-import ./navigation { Taps, after_taps, cost, handler, perform, tap_action, weight }
+import ./navigation { Taps, after_taps, cost, handler, last_miss, perform, tap_action, weight }
 
 part proofs/respellings
+
+pub data Evidence {
+  beneath: [Int?],         // the most that can be beneath each screen, or none if it's never shown
+  needs: [Set<ScreenId>],  // names that are beneath each screen whenever it's shown
+}
 
 // The same action, except that a `return` or a `back to` may have another result.
 spec fn is_alike(written: Action, meant: Action) -> Bool {
@@ -42,49 +47,68 @@ pub spec fn never_exceed(app: App, limit: Int) -> Bool {
   }
 }
 
-// `beneath` is the evidence: the most that can be beneath each screen, or none if it's never shown.
-pub fn check(app: App, beneath: [Int?], limit: Int) -> Bool {
-  claim if result { never_exceed(app, limit) }
+spec fn never_misses(app: App) -> Bool {
+  every taps: Taps { last_miss(app, [app.start], taps.labels) is none }
+}
 
-  if beneath.size != app.screens.size or limit < 0 { return false }
-  if not allows(beneath, app.start, 0) { return false }
-  for screen in 0..beneath.size {
-    if not check_screen(app, beneath, limit, screen) { return false }
+// No taps cause a miss, in the app as it's written or however it's respelled.
+pub spec fn never_miss(app: App) -> Bool {
+  never_misses(app) and every meant: App {
+    if is_respelling(app, meant) { never_misses(meant) }
+  }
+}
+
+pub fn check(app: App, evidence: Evidence, limit: Int) -> Bool {
+  claim if result { never_exceed(app, limit) and never_miss(app) }
+
+  count = app.screens.size
+  if evidence.beneath.size != count or evidence.needs.size != count { return false }
+  if limit < 0 or not evidence.allows_alone(app.start) { return false }
+  for screen in 0..count {
+    if not check_screen(app, evidence, limit, screen) { return false }
   }
 
   prove every meant: App {
     if is_respelling(app, meant) { is_never_exceeded(meant, limit) }
   } by {
-    respelling_is_within(app, meant, beneath, limit)
+    respelling_is_within(app, meant, evidence, limit)
   }
 
   true
 }
 
-fn check_screen(app: App, beneath: [Int?], limit: Int, id: ScreenId) -> Bool {
-  require id < app.screens.size, id < beneath.size
-  claim if result { covers_screen(app, beneath, limit, id) }
+fn check_screen(app: App, evidence: Evidence, limit: Int, id: ScreenId) -> Bool {
+  require id < app.screens.size, id < evidence.beneath.size
+  claim if result { covers_screen(app, evidence, limit, id) }
 
-  most = beneath[id] else return true
+  most = evidence.beneath[id] else return true
   screen = app.screens[id]
   most + screen.cost <= limit
-    and screen.taps.all((_, action) => check_action(app, beneath, id, most, action))
-    and screen.handlers.all((_, action) => check_action(app, beneath, id, most, action))
+    and screen.taps.all((_, action) => check_action(app, evidence, id, most, action))
+    and screen.handlers.all((_, action) => check_action(app, evidence, id, most, action))
 }
 
-fn check_action(app: App, beneath: [Int?], screen: ScreenId, most: Int, action: Action) -> Bool {
-  claim if result { covers_action(app, beneath, screen, most, action) }
+fn check_action(app: App, evidence: Evidence, screen: ScreenId, most: Int, action: Action) -> Bool {
+  claim if result { covers_action(app, evidence, screen, most, action) }
 
+  needs = evidence.needs[screen]
   match action {
-    :push(target) => allows(beneath, target, most + app.screens[screen].cost)
-    :replace(target) => allows(beneath, target, most)
-    :home => allows(beneath, app.home, 0)
-    :back(_) | :back_to(_, _) => true
+    :push(target) => evidence.allows(target, most + app.screens[screen].cost)
+      and evidence.needs[target].all(name => name == screen or needs.has(name))
+    :replace(target) => evidence.allows(target, most) and needs.has_all(evidence.needs[target])
+    :home => evidence.allows_alone(app.home)
+    :back(_) => true
+    :back_to(name, _) => needs.has(name)
   }
 }
 
-fn allows(beneath: [Int?], screen: ScreenId, kilobytes: Int) -> Bool {
-  claim result == is_allowed(beneath, screen, kilobytes)
+fn Evidence.allows(self, screen: ScreenId, kilobytes: Int) -> Bool {
+  claim result == is_allowed(self, screen, kilobytes)
 
-  beneath.get(screen) is some(some(most)) and kilobytes <= most
+  @beneath.get(screen) is some(some(most)) and kilobytes <= most
+}
+
+// Whether the evidence allows for a screen being at the bottom of the stack.
+fn Evidence.allows_alone(self, screen: ScreenId) -> Bool {
+  @allows(screen, 0) and @needs[screen].is_empty()
 }

@@ -23,6 +23,9 @@ pub fn Summary.can(self, action: Action) -> Bool {
   }
 }
 
+// The screens that the flow can go back to, outside itself.
+pub fn Summary.names(self) -> Set<ScreenId> { Set.of(@goes_back.map(((name, _), _) => name)) }
+
 // Whether the summaries have a screen open some flow that comes back to it with this result.
 pub spec fn may_receive(by_screen: [Summary], screen: Int, outcome: Result) -> Bool {
   0 <= screen < by_screen.size and any action, _ in by_screen[screen].onward {

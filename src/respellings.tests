@@ -1,0 +1,39 @@
+import ./description
+
+// Pin goes back to Home, so Home has to be beneath every screen that leads there.
+const text = """
+  screen Home 1 KB
+    tap pay -> push Amount
+  screen Amount 1 KB
+    tap next -> replace Confirm
+  screen Confirm 1 KB
+    tap pay -> push Pin
+  screen Pin 1 KB
+    on ok -> back to Home
+  """
+
+const beneath: List<Int?> = [0, 1, 1, 2]
+
+test "the check rejects evidence that leaves out a name, even one that only an `on` goes back to" {
+  app = description.parse(text)
+  var needs: List<Set<ScreenId>> = [Set(), Set.of([0]), Set.of([0]), Set.of([0])]
+  expect check(app, Evidence { beneath, needs }, 3)
+  needs[each(1..4)] = Set()
+  expect not check(app, Evidence { beneath, needs }, 3)
+}
+
+test "the check rejects an app that can miss, whatever the evidence" {
+  app = description.parse(
+    each(
+      text.replace("push Amount", "replace Amount"),
+      "start Amount\n{text}",
+      "start Home\nhome Amount\n{text}\ntap quit -> home",
+    )
+  )
+  var needs = List.filled(4, Set<ScreenId>())
+  for edit names in needs {
+    if each(true, false) { _ = names.add(0) }
+  }
+
+  expect not check(app, Evidence { beneath, needs }, 3)
+}
