@@ -74,3 +74,32 @@ awk 'BEGIN {
 }' | check 3 "Unsure: the stack holds at most 501 MB as written, but a result never arrives."
 grep -qx '  S0 returns r0, r1, r2, r3, r4, r5, r6, r7' report.txt
 [ "$(grep -c ' never receives r' report.txt)" = 100000 ]  # since none of them pushes
+
+# A chain of 100,000 screens that can each go back to the first, which opens it as it's told.
+going_back() {
+  awk -v opening="$1" 'BEGIN {
+    print "screen First 1 MB\ntap go -> " opening " S1"
+    for (i = 1; i < 100000; i++) {
+      print "screen S" i " 1 MB\ntap leave -> back to First"
+      if (i < 99999) print "tap go -> push S" i + 1
+    }
+  }'
+}
+going_back push | check 0 "Bounded: the stack holds at most 100000 MB."
+[ "$(grep -c ' goes back to First$' report.txt)" = 99999 ]
+misses="as written, but going back can miss its screen."
+going_back replace | check 3 "Unsure: the stack holds at most 99999 MB $misses"
+[ "$(grep -c ' can miss First$' report.txt)" = 99999 ]
+
+# Only the last screen goes back, so the one miss is 100,000 taps from launch.
+going_back replace | grep -v '^tap leave' | { cat; echo 'tap leave -> back to First'; } |
+  check 3 "Unsure: the stack holds at most 99999 MB $misses"
+grep -qx '  100000. On S99999, tap leave' report.txt
+
+# 100,000 different names are cheap if no flow goes back to many. Each screen names the one before.
+awk 'BEGIN {
+  print "screen S0 1 MB\ntap leave -> back to S0"
+  for (i = 1; i < 100000; i++)
+    print "tap go -> push S" i "\nscreen S" i " 1 MB\ntap leave -> back to S" i - 1
+}' | check 3 "Unsure: the stack holds at most 100000 MB $misses"
+[ "$(grep '^  .* can miss ' report.txt)" = '  S0 can miss S0' ]
