@@ -55,8 +55,7 @@ pub fn analyze(app: App) -> Analysis {
     return Analysis { survey, verdict: :unsure(peak), miss }
   }
 
-  needs = survey.summaries.by_screen.map(summary => summary.names())
-  if not respellings.check(app, respellings.Evidence { beneath, needs }, peak.kilobytes) {
+  if not respellings.check(app, evidence, peak.kilobytes) {
     panic("no spelling hides a stack or a miss")
   }
 

@@ -26,7 +26,7 @@ pub fn find(app: App, survey: Survey) -> Miss? {
 
   moves = survey.summaries.moves
   var candidates = List<List<MoveId>>()
-  for bottom in survey.bottoms(app) {
+  for bottom in survey.bottoms {
     exits = survey.summaries.by_screen[bottom.screen].goes_back.values()
     exit = exits.min_by(id => moves[id].tap_count) else continue
     candidates.push(bottom.route + [exit])
@@ -62,7 +62,7 @@ fn confirm(app: App, moves: [Move], route: Route, last: MoveId) -> Miss {
 
 // For each screen, the names that its own taps and handlers can miss, in the description's order.
 pub fn names_by_screen(app: App, survey: Survey) -> List<List<ScreenId>> {
-  can_miss = moves_that_can_miss(app, survey)
+  can_miss = moves_that_can_miss(survey)
   List.filled_by(app.screens.size, id => {
     var names = Set<ScreenId>()
     for action in survey.summaries.own_actions(app, id) {
@@ -76,7 +76,7 @@ pub fn names_by_screen(app: App, survey: Survey) -> List<List<ScreenId>> {
 
 // Whether each move goes back to a name that can be absent beneath its screen. A bottom screen's
 // do, and so does any that one of those could relay.
-fn moves_that_can_miss(app: App, survey: Survey) -> List<Bool> {
+fn moves_that_can_miss(survey: Survey) -> List<Bool> {
   by_screen = survey.summaries.by_screen
   var relays = List<(Int, Int)>()
   for opener in survey.summaries.moves {
@@ -89,5 +89,6 @@ fn moves_that_can_miss(app: App, survey: Survey) -> List<Bool> {
 
   links = graph.Graph.from_edges(survey.summaries.moves.size, relays)
     else panic("a relay links two moves")
-  links.reached(survey.bottoms(app).flat_map(bottom => by_screen[bottom.screen].goes_back.values()))
+  from_bottom = survey.bottoms.flat_map(bottom => by_screen[bottom.screen].goes_back.values())
+  links.reached(from_bottom)  // allow(slow-guard): it's called once
 }

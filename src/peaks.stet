@@ -64,7 +64,7 @@ fn heaviest_route(app: App, survey: Survey, beneath: [Int?]) -> Route {
   kilobytes = totals.filter_map(total => total).max() else panic("the first screen is shown")
 
   var candidates = List<Route>()
-  for bottom in survey.bottoms(app) {
+  for bottom in survey.bottoms {
     if beneath[bottom.screen] != 0 { continue }
     climbs = routes.shortest(app, survey.summaries, bottom.screen, move => {
       keeps_up(app, beneath, move)

@@ -2,15 +2,10 @@
 // the one that was written, or may miss. This checks that both keep to a limit and never miss, by
 // supposing that every `on` fires.
 import ./app { Action, App, Screen, ScreenId }
-import ./ceiling { is_never_exceeded }
+import ./ceiling { Evidence, is_never_exceeded }
 import ./navigation { Taps, after_taps, cost, handler, last_miss, perform, tap_action, weight }
 
 part proofs/respellings
-
-pub data Evidence {
-  beneath: [Int?],         // the most that can be beneath each screen, or none if it's never shown
-  needs: [Set<ScreenId>],  // names that are beneath each screen whenever it's shown
-}
 
 // The same action, except that a `return` or a `back to` may have another result.
 spec fn is_alike(written: Action, meant: Action) -> Bool {
@@ -58,12 +53,14 @@ pub spec fn never_miss(app: App) -> Bool {
   }
 }
 
+// Of the summaries, this reads only where each flow goes back to. Those screens have to be beneath
+// it.
 pub fn check(app: App, evidence: Evidence, limit: Int) -> Bool {
   claim if result { never_exceed(app, limit) and never_miss(app) }
 
   count = app.screens.size
-  if evidence.beneath.size != count or evidence.needs.size != count { return false }
-  if limit < 0 or not evidence.allows_alone(app.start) { return false }
+  if evidence.beneath.size != count or evidence.summaries.size != count { return false }
+  if limit < 0 or not allows_alone(evidence, app.start) { return false }
   for screen in 0..count {
     if not check_screen(app, evidence, limit, screen) { return false }
   }
@@ -91,24 +88,27 @@ fn check_screen(app: App, evidence: Evidence, limit: Int, id: ScreenId) -> Bool 
 fn check_action(app: App, evidence: Evidence, screen: ScreenId, most: Int, action: Action) -> Bool {
   claim if result { covers_action(app, evidence, screen, most, action) }
 
-  needs = evidence.needs[screen]
+  goes_back = evidence.summaries[screen].goes_back
   match action {
-    :push(target) => evidence.allows(target, most + app.screens[screen].cost)
-      and evidence.needs[target].all(name => name == screen or needs.has(name))
-    :replace(target) => evidence.allows(target, most) and needs.has_all(evidence.needs[target])
-    :home => evidence.allows_alone(app.home)
+    :push(target) => allows(evidence, target, most + app.screens[screen].cost)
+      and evidence.summaries[target].goes_back.all(
+        (exit, _) => exit.0 == screen or goes_back.has(exit)
+      )
+    :replace(target) => allows(evidence, target, most)
+      and evidence.summaries[target].goes_back.all((exit, _) => goes_back.has(exit))
+    :home => allows_alone(evidence, app.home)
     :back(_) => true
-    :back_to(name, _) => needs.has(name)
+    :back_to(name, outcome) => goes_back.has((name, outcome))
   }
 }
 
-fn Evidence.allows(self, screen: ScreenId, kilobytes: Int) -> Bool {
-  claim result == is_allowed(self, screen, kilobytes)
+fn allows(evidence: Evidence, screen: ScreenId, kilobytes: Int) -> Bool {
+  claim result == is_allowed(evidence, screen, kilobytes)
 
-  @beneath.get(screen) is some(some(most)) and kilobytes <= most
+  evidence.beneath.get(screen) is some(some(most)) and kilobytes <= most
 }
 
 // Whether the evidence allows for a screen being at the bottom of the stack.
-fn Evidence.allows_alone(self, screen: ScreenId) -> Bool {
-  @allows(screen, 0) and @needs[screen].is_empty()
+fn allows_alone(evidence: Evidence, screen: ScreenId) -> Bool {
+  allows(evidence, screen, 0) and evidence.summaries[screen].goes_back.is_empty()
 }

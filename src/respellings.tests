@@ -1,4 +1,5 @@
 import ./description
+import ./summaries { Summary, summarize }
 
 // Pin goes back to Home, so Home has to be beneath every screen that leads there.
 const text = """
@@ -16,10 +17,10 @@ const beneath: List<Int?> = [0, 1, 1, 2]
 
 test "the check rejects evidence that leaves out a name, even one that only an `on` goes back to" {
   app = description.parse(text)
-  var needs: List<Set<ScreenId>> = [Set(), Set.of([0]), Set.of([0]), Set.of([0])]
-  expect check(app, Evidence { beneath, needs }, 3)
-  needs[each(1..4)] = Set()
-  expect not check(app, Evidence { beneath, needs }, 3)
+  var summaries = summarize(description.parse(text.replace("on ok", "tap ok"))).by_screen
+  expect check(app, Evidence { summaries, beneath }, 3)
+  summaries[each(1..4)].goes_back.clear()
+  expect not check(app, Evidence { summaries, beneath }, 3)
 }
 
 test "the check rejects an app that can miss, whatever the evidence" {
@@ -30,10 +31,10 @@ test "the check rejects an app that can miss, whatever the evidence" {
       "start Home\nhome Amount\n{text}\ntap quit -> home",
     )
   )
-  var needs = List.filled(4, Set<ScreenId>())
-  for edit names in needs {
-    if each(true, false) { _ = names.add(0) }
+  var summaries = List.filled(4, Summary {})
+  for edit summary in summaries {
+    if each(true, false) { summary.goes_back[(0, "")] = 0 }
   }
 
-  expect not check(app, Evidence { beneath, needs }, 3)
+  expect not check(app, Evidence { summaries, beneath }, 3)
 }

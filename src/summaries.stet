@@ -23,9 +23,6 @@ pub fn Summary.can(self, action: Action) -> Bool {
   }
 }
 
-// The screens that the flow can go back to, outside itself.
-pub fn Summary.names(self) -> Set<ScreenId> { Set.of(@goes_back.map(((name, _), _) => name)) }
-
 // Whether the summaries have a screen open some flow that comes back to it with this result.
 pub spec fn may_receive(by_screen: [Summary], screen: Int, outcome: Result) -> Bool {
   0 <= screen < by_screen.size and any action, _ in by_screen[screen].onward {
@@ -90,8 +87,6 @@ pub fn summarize(app: App) -> Summaries {
   while queue.pop() is some(move) {
     if by_screen[move.screen].can(move.action) { continue }
     id = moves.size
-    moves.push(move)
-
     edit summary = by_screen[move.screen]
     match move.action {
       :back(result) => summary.returns[result] = id
@@ -103,12 +98,15 @@ pub fn summarize(app: App) -> Summaries {
       :back(_) | :back_to(_, _) => openers[move.screen].map(opener => (opener, id))
       :push(target) | :replace(target) => {
         openers[target].push(id)
-        by_screen[target].returns.map((_, closer) => (id, closer))
-          + by_screen[target].goes_back.map((_, closer) => (id, closer))
+        var exits: List<(MoveId, MoveId)> =
+          by_screen[target].returns.map((_, closer) => (id, closer))
+        for _, closer in by_screen[target].goes_back { exits.push((id, closer)) }
+        exits
       }
       :home => []
     }
 
+    moves.push(move)
     for (opener, closer) in pairs {
       joined = join(app, moves, opener, closer) else continue
       if not by_screen[joined.screen].can(joined.action) { queue.push(joined) }
