@@ -3,7 +3,8 @@
 // So the same check shows that the summaries leave out no result that a screen can receive.
 import ./app { Action, App, Result, ScreenId }
 import ./navigation {
-  Taps, after_taps, cost, delivers, ends_by_delivering, handler, perform, tap_action, weight,
+  Taps, after_taps, cost, delivers, ends_by_delivering, handler, perform, tap_action, uncovered,
+  weight,
 }
 import ./summaries { Summary, may_receive }
 

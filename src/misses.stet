@@ -57,6 +57,7 @@ fn confirm(app: App, moves: [Move], route: Route, last: MoveId) -> Miss {
   }
 
   if stack.has(name) { panic("what's missed isn't beneath") }
+  proof replay.route_ends_in_miss(app, moves, route, last, name)
   Miss { screen: move.screen, name, steps: route + [last] }
 }
 

@@ -3,7 +3,7 @@
 //
 // A stack lists its screens from the bottom. It becomes empty if the app closes or a tap isn't on
 // the top screen, and then stays so. Taps that leave anything on the stack were thus all possible.
-import ./app { Action, App }
+import ./app { Action, App, ScreenId }
 
 // Any number of taps. A claim about every `List` would leave out routes too long to hold in one.
 pub spec data Taps { labels: [Text] }
@@ -127,7 +127,65 @@ pub proof fn return_reveals_the_screen_beneath(
     }
 }
 
+// Going back removes all that's above the nearest such screen beneath, and changes nothing under
+// it. That screen alone is offered the result. The top screen doesn't count, whatever its name.
+pub proof fn going_back_reveals_the_nearest(
+  app: App,
+  rest: [Int],
+  name: ScreenId,
+  between: [Int],
+  top: Int,
+  outcome: Text,
+) {
+  require not between.has(name)
+
+  spec stack = rest + [name] + between + [top]
+  spec reaction = handler(app, name, outcome)
+  claim perform(app, stack, :back_to(name, outcome))
+    == if reaction is some(action) { perform(app, rest + [name], action) } else { rest + [name] }
+  claim every screen: Int {
+    every given: Text {
+      delivers(app, stack, :back_to(name, outcome), screen, given)
+        == ((screen == name and given == outcome)
+          or (reaction is some(action) and delivers(app, rest + [name], action, screen, given)))
+    }
+  }
+
+  skips_other_screens(rest + [name], between, name)
+}
+
+proof fn skips_other_screens(stack: [Int], others: [Int], name: Int) {
+  require not others.has(name)
+  claim down_to(stack + others, name) == down_to(stack, name)
+}
+
+// With no such screen beneath, going back misses, and nothing is removed or delivered.
+pub proof fn a_miss_changes_nothing(
+  app: App,
+  rest: [Int],
+  top: Int,
+  name: ScreenId,
+  outcome: Text,
+) {
+  require not rest.has(name)
+  claim miss_during(app, rest + [top], :back_to(name, outcome)) == (top, name)
+  claim perform(app, rest + [top], :back_to(name, outcome)) == rest + [top]
+  claim every screen: Int {
+    every given: Text {
+      not delivers(app, rest + [top], :back_to(name, outcome), screen, given)
+    }
+  }
+}
+
 pub proof fn taps_in_turn(app: App, stack: [Int], first: [Text], second: [Text]) {
   claim after_taps(app, stack, first + second)
     == after_taps(app, after_taps(app, stack, first), second)
+}
+
+pub proof fn last_miss_in_turn(app: App, stack: [Int], first: [Text], second: [Text]) {
+  require not second.is_empty()
+  claim last_miss(app, stack, first + second)
+    == last_miss(app, after_taps(app, stack, first), second)
+
+  taps_in_turn(app, stack, first, second[..second.size - 1])
 }

@@ -2,7 +2,9 @@
 // nothing on trust from the searches that found them.
 import ./app { Action, App, ScreenId }
 import ./moves { Move, MoveId, move_taps, route_taps }
-import ./navigation { after_taps, handler, perform, tap_action, taps_in_turn }
+import ./navigation {
+  after_taps, handler, last_miss, last_miss_in_turn, miss_during, perform, tap_action, taps_in_turn,
+}
 
 // Whether a move follows from the description and the moves before it.
 spec fn is_justified(app: App, moves: [Move], id: Int) -> Bool {
@@ -115,29 +117,46 @@ pub proof fn route_works(app: App, moves: [Move], from: Int, route: [MoveId], be
   earlier = route[..route.size - 1]
   stack = followed(app, moves, from, earlier)
   route_works(app, moves, from, earlier, beneath)
-  move_works_on_any_stack(app, moves, id, beneath + stack[..stack.size - 1])
+  move_works(app, moves, id, beneath + stack[..stack.size - 1])
   taps_in_turn(app, beneath + [from], route_taps(moves, earlier), move_taps(moves, id))
 }
 
-// A move's taps perform its action, whatever is beneath its screen.
-proof fn move_works_on_any_stack(app: App, moves: [Move], id: Int, beneath: [Int]) {
+// A route's taps and then a move's end in the miss, if the move is the top screen's own and goes
+// back to a name that isn't beneath it.
+pub proof fn route_ends_in_miss(app: App, moves: [Move], route: [MoveId], last: MoveId, name: Int) {
+  spec stack = followed(app, moves, app.start, route)
+
+  require all_justified(app, moves), last < moves.size, stack.last() == moves[last].screen
+  require moves[last].recipe is not :relayed(_, _)
+  require moves[last].action is :back_to(wanted, _) and wanted == name
+  require not stack[..stack.size - 1].has(name)
+
+  claim last_miss(app, [app.start], route_taps(moves, route + [last])) == (moves[last].screen, name)
+
+  route_works(app, moves, app.start, route, [])
+  move_works(app, moves, last, stack[..stack.size - 1])
+  last_miss_in_turn(app, [app.start], route_taps(moves, route), move_taps(moves, last))
+}
+
+// A move's taps perform its action whatever is beneath its screen, and their last one misses just
+// as that action would. Only a relayed `back to` needs its name to be there.
+proof fn move_works(app: App, moves: [Move], id: Int, beneath: [Int]) {
   require all_justified(app, moves), 0 <= id < moves.size
-  claim after_taps(app, beneath + [moves[id].screen], move_taps(moves, id))
-    == perform(app, beneath + [moves[id].screen], moves[id].action)
+  require if moves[id].recipe is :relayed(_, _) and moves[id].action is :back_to(name, _) {
+    beneath.has(name)
+  }
+
+  spec stack = beneath + [moves[id].screen]
+  claim not move_taps(moves, id).is_empty()
+  claim after_taps(app, stack, move_taps(moves, id)) == perform(app, stack, moves[id].action)
+  claim last_miss(app, stack, move_taps(moves, id)) == miss_during(app, stack, moves[id].action)
+
   decreases id
 
-  stack = beneath + [moves[id].screen]
-  match moves[id].recipe {
-    :tap(_) => {}
-    :nested(first, second) => {
-      move_works_on_any_stack(app, moves, first, beneath)
-      move_works_on_any_stack(app, moves, second, stack)
-      taps_in_turn(app, stack, move_taps(moves, first), move_taps(moves, second))
-    }
-    :relayed(first, second) => {
-      move_works_on_any_stack(app, moves, first, beneath)
-      move_works_on_any_stack(app, moves, second, beneath)
-      taps_in_turn(app, stack, move_taps(moves, first), move_taps(moves, second))
-    }
-  }
+  (:nested(first, second) | :relayed(first, second)) = moves[id].recipe else return
+  prove is_justified(app, moves, id)
+  move_works(app, moves, first, beneath)
+  move_works(app, moves, second, if moves[first].action is :push(_) { stack } else { beneath })
+  taps_in_turn(app, stack, move_taps(moves, first), move_taps(moves, second))
+  last_miss_in_turn(app, stack, move_taps(moves, first), move_taps(moves, second))
 }

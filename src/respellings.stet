@@ -3,7 +3,10 @@
 // supposing that every `on` fires.
 import ./app { Action, App, Screen, ScreenId }
 import ./ceiling { Evidence, is_never_exceeded }
-import ./navigation { Taps, after_taps, cost, handler, last_miss, perform, tap_action, weight }
+import ./navigation {
+  Taps, after_taps, cost, down_to, handler, last_miss, miss_during, perform, tap_action, uncovered,
+  weight,
+}
 
 part proofs/respellings
 
@@ -66,10 +69,12 @@ pub fn check(app: App, evidence: Evidence, limit: Int) -> Bool {
   }
 
   prove every meant: App {
-    if is_respelling(app, meant) { is_never_exceeded(meant, limit) }
+    if is_respelling(app, meant) { is_never_exceeded(meant, limit) and never_misses(meant) }
   } by {
     respelling_is_within(app, meant, evidence, limit)
   }
+
+  proof covered_app_is_within(app, evidence, limit)
 
   true
 }
@@ -110,5 +115,7 @@ fn allows(evidence: Evidence, screen: ScreenId, kilobytes: Int) -> Bool {
 
 // Whether the evidence allows for a screen being at the bottom of the stack.
 fn allows_alone(evidence: Evidence, screen: ScreenId) -> Bool {
+  claim if result { is_allowed_alone(evidence, screen) }
+
   allows(evidence, screen, 0) and evidence.summaries[screen].goes_back.is_empty()
 }

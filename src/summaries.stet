@@ -23,6 +23,15 @@ pub fn Summary.can(self, action: Action) -> Bool {
   }
 }
 
+// The results with which the flow can go back to this screen.
+fn Summary.results_for(self, screen: ScreenId) -> List<Result> {
+  claim every outcome: Result {
+    if @goes_back.has((screen, outcome)) { result.has(outcome) }
+  }
+
+  @goes_back.keys().filter_map(((name, outcome)) => if name == screen { outcome } else { none })
+}
+
 // Whether the summaries have a screen open some flow that comes back to it with this result.
 pub spec fn may_receive(by_screen: [Summary], screen: Int, outcome: Result) -> Bool {
   0 <= screen < by_screen.size and any action, _ in by_screen[screen].onward {
@@ -43,9 +52,7 @@ fn Summaries.received_by(self, screen: ScreenId) -> Set<Result> {
   for action, _ in @by_screen[screen].onward {
     :push(target) = action else continue
     results.extend(@by_screen[target].returns.keys())
-    for (name, outcome), _ in @by_screen[target].goes_back {
-      if name == screen { _ = results.add(outcome) }
-    }
+    results.extend(@by_screen[target].results_for(screen))
   }
 
   results

@@ -11,25 +11,43 @@ spec fn is_allowed(evidence: Evidence, screen: Int, kilobytes: Int) -> Bool {
 spec fn is_listed(evidence: Evidence, screen: Int, action: Action) -> Bool {
   if not 0 <= screen < evidence.summaries.size { return false }
   summary = evidence.summaries[screen]
-  if action is :back(outcome) { summary.returns.has(outcome) } else { summary.onward.has(action) }
-}
-
-// Whatever `above` may return, `screen` is listed as receiving it, and so is its reaction.
-spec fn expects(app: App, evidence: Evidence, screen: Int, above: Int) -> Bool {
-  0 <= above < evidence.summaries.size and every outcome, _ in evidence.summaries[above].returns {
-    may_receive(evidence.summaries, screen, outcome)
-      and if handler(app, screen, outcome) is some(reaction) {
-        is_listed(evidence, screen, reaction)
-      }
+  match action {
+    :back(outcome) => summary.returns.has(outcome)
+    :back_to(name, outcome) => summary.goes_back.has((name, outcome))
+    else => summary.onward.has(action)
   }
 }
 
-// Whatever `replacement` may return is listed for `screen` too.
+// The screen is listed as receiving this result, and so is its reaction.
+spec fn is_ready_for(app: App, evidence: Evidence, screen: Int, outcome: Result) -> Bool {
+  may_receive(evidence.summaries, screen, outcome)
+    and if handler(app, screen, outcome) is some(reaction) { is_listed(evidence, screen, reaction) }
+}
+
+// However `above` may leave, `screen` is ready for the result, or is listed as leaving with it.
+spec fn expects(app: App, evidence: Evidence, screen: Int, above: Int) -> Bool {
+  0 <= above < evidence.summaries.size
+    and (every outcome, _ in evidence.summaries[above].returns {
+      is_ready_for(app, evidence, screen, outcome)
+    })
+    and every exit, _ in evidence.summaries[above].goes_back {
+      if exit.0 == screen {
+        is_ready_for(app, evidence, screen, exit.1)
+      } else {
+        is_listed(evidence, screen, :back_to(exit.0, exit.1))
+      }
+    }
+}
+
+// However `replacement` may leave, that's listed for `screen` too.
 spec fn inherits(evidence: Evidence, screen: Int, replacement: Int) -> Bool {
   0 <= screen < evidence.summaries.size
     and 0 <= replacement < evidence.summaries.size
-    and every outcome, _ in evidence.summaries[replacement].returns {
+    and (every outcome, _ in evidence.summaries[replacement].returns {
       evidence.summaries[screen].returns.has(outcome)
+    })
+    and every exit, _ in evidence.summaries[replacement].goes_back {
+      evidence.summaries[screen].goes_back.has(exit)
     }
 }
 
@@ -74,6 +92,24 @@ spec fn covers_stack(app: App, evidence: Evidence, stack: [Int]) -> Bool {
     and (rest.is_empty() or expects(app, evidence, rest[rest.size - 1], top))
 }
 
+// What a return or going back uncovers is covered, and its top screen is ready for the result.
+proof fn revealed_screen_is_ready(app: App, evidence: Evidence, stack: [Int], action: Action) {
+  require covers_stack(app, evidence, stack)
+  require not stack.is_empty(), is_listed(evidence, stack[stack.size - 1], action)
+  claim covers_stack(app, evidence, uncovered(stack, action))
+  claim if action is :back(outcome) | :back_to(_, outcome)
+      and uncovered(stack, action).last() is some(revealed) {
+    is_ready_for(app, evidence, revealed, outcome)
+  }
+
+  decreases stack.size
+
+  rest = stack[..stack.size - 1]
+  if action is :back_to(name, _) and rest.last() is some(next) and next != name {
+    revealed_screen_is_ready(app, evidence, rest, action)
+  }
+}
+
 proof fn action_stays_covered(
   app: App,
   evidence: Evidence,
@@ -87,13 +123,14 @@ proof fn action_stays_covered(
   decreases stack.size
 
   top = stack[stack.size - 1]
-  rest = stack[..stack.size - 1]
   most = evidence.beneath[top] else return
   prove covers_action(app, evidence, top, most, action)
-  if action is :back(outcome) {
-    revealed = rest.last() else return
+  if action is :back(outcome) | :back_to(_, outcome) {
+    revealed_screen_is_ready(app, evidence, stack, action)
+    left = uncovered(stack, action)
+    revealed = left.last() else return
     reaction = handler(app, revealed, outcome) else return
-    action_stays_covered(app, evidence, limit, rest, reaction)
+    action_stays_covered(app, evidence, limit, left, reaction)
   }
 }
 
@@ -134,11 +171,12 @@ proof fn action_delivers_what_is_listed(
 
   decreases stack.size
 
-  :back(returned) = action else return
-  rest = stack[..stack.size - 1]
-  revealed = rest.last() else return
+  (:back(returned) | :back_to(_, returned)) = action else return
+  revealed_screen_is_ready(app, evidence, stack, action)
+  left = uncovered(stack, action)
+  revealed = left.last() else return
   reaction = handler(app, revealed, returned) else return
-  action_delivers_what_is_listed(app, evidence, rest, reaction, screen, outcome)
+  action_delivers_what_is_listed(app, evidence, left, reaction, screen, outcome)
 }
 
 proof fn taps_deliver_what_is_listed(

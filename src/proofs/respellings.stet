@@ -1,11 +1,22 @@
-// Why the check is enough: it never looks at a result, so evidence that covers an app covers any
-// respelling of it, and there every action takes a covered stack to a covered one.
+// Why the check is enough: what it shows doesn't depend on any result, so evidence that covers an
+// app covers any respelling of it. There every action takes a covered stack to a covered one, and
+// can't miss.
 part of respellings
 
 spec fn is_allowed(evidence: Evidence, screen: Int, kilobytes: Int) -> Bool {
   0 <= screen < evidence.beneath.size
     and evidence.beneath[screen] is some(most)
     and kilobytes <= most
+}
+
+// Whether the evidence says that `name` has to be beneath the screen.
+spec fn needs(evidence: Evidence, screen: Int, name: Int) -> Bool {
+  0 <= screen < evidence.summaries.size
+    and any exit, _ in evidence.summaries[screen].goes_back { exit.0 == name }
+}
+
+spec fn is_allowed_alone(evidence: Evidence, screen: Int) -> Bool {
+  is_allowed(evidence, screen, 0) and every name: Int { not needs(evidence, screen, name) }
 }
 
 spec fn covers_action(
@@ -16,10 +27,15 @@ spec fn covers_action(
   action: Action,
 ) -> Bool {
   match action {
-    :push(target) => is_allowed(evidence, target, most + cost(app, screen))
-    :replace(target) => is_allowed(evidence, target, most)
-    :home => is_allowed(evidence, app.home, 0)
-    :back(_) | :back_to(_, _) => true
+    :push(target) => is_allowed(evidence, target, most + cost(app, screen)) and every name: Int {
+      if needs(evidence, target, name) { name == screen or needs(evidence, screen, name) }
+    }
+    :replace(target) => is_allowed(evidence, target, most) and every name: Int {
+      if needs(evidence, target, name) { needs(evidence, screen, name) }
+    }
+    :home => is_allowed_alone(evidence, app.home)
+    :back(_) => true
+    :back_to(name, _) => needs(evidence, screen, name)
   }
 }
 
@@ -35,27 +51,49 @@ spec fn covers_screen(app: App, evidence: Evidence, limit: Int, id: Int) -> Bool
 
 spec fn covers_app(app: App, evidence: Evidence, limit: Int) -> Bool {
   limit >= 0
-    and is_allowed(evidence, app.start, 0)
+    and is_allowed_alone(evidence, app.start)
     and every id in 0..evidence.beneath.size { covers_screen(app, evidence, limit, id) }
 }
 
 spec fn covers_stack(app: App, evidence: Evidence, stack: [Int]) -> Bool {
   top = stack.last() else return true
   rest = stack[..stack.size - 1]
-  covers_stack(app, evidence, rest) and is_allowed(evidence, top, weight(app, rest))
+  covers_stack(app, evidence, rest)
+    and is_allowed(evidence, top, weight(app, rest))
+    and every name: Int {
+      if needs(evidence, top, name) { rest.has(name) }
+    }
 }
 
 proof fn respelling_is_within(app: App, meant: App, evidence: Evidence, limit: Int) {
   require covers_app(app, evidence, limit), is_respelling(app, meant)
-  claim is_never_exceeded(meant, limit)
+  claim is_never_exceeded(meant, limit) and never_misses(meant)
 
   // The same evidence serves for the app that was meant.
   prove covers_app(meant, evidence, limit)
 
+  covered_app_is_within(meant, evidence, limit)
+}
+
+proof fn covered_app_is_within(app: App, evidence: Evidence, limit: Int) {
+  require covers_app(app, evidence, limit)
+  claim is_never_exceeded(app, limit) and never_misses(app)
+
   prove every taps: Taps {
-    weight(meant, after_taps(meant, [meant.start], taps.labels)) <= limit
+    weight(app, after_taps(app, [app.start], taps.labels)) <= limit
+      and last_miss(app, [app.start], taps.labels) is none
   } by {
-    taps_stay_covered(meant, evidence, limit, taps.labels)
+    taps_stay_covered(app, evidence, limit, taps.labels)
+  }
+}
+
+proof fn lower_stack_is_covered(app: App, evidence: Evidence, stack: [Int], name: Int) {
+  require covers_stack(app, evidence, stack)
+  claim covers_stack(app, evidence, down_to(stack, name))
+  decreases stack.size
+
+  if not stack.is_empty() {
+    lower_stack_is_covered(app, evidence, stack[..stack.size - 1], name)
   }
 }
 
@@ -71,19 +109,25 @@ proof fn action_stays_covered(
     and evidence.beneath.get(top) is some(some(most))
     and covers_action(app, evidence, top, most, action)
   claim covers_stack(app, evidence, perform(app, stack, action))
+  claim miss_during(app, stack, action) is none
   decreases stack.size
 
-  :back(outcome) = action else return
-  rest = stack[..stack.size - 1]
-  revealed = rest.last() else return
+  (:back(outcome) | :back_to(_, outcome)) = action else return
+  if action is :back_to(name, _) {
+    lower_stack_is_covered(app, evidence, stack[..stack.size - 1], name)
+  }
+
+  left = uncovered(stack, action)
+  revealed = left.last() else return
   reaction = handler(app, revealed, outcome) else return
-  action_stays_covered(app, evidence, limit, rest, reaction)
+  action_stays_covered(app, evidence, limit, left, reaction)
 }
 
 proof fn taps_stay_covered(app: App, evidence: Evidence, limit: Int, labels: [Text]) {
   require covers_app(app, evidence, limit)
   claim covers_stack(app, evidence, after_taps(app, [app.start], labels))
   claim weight(app, after_taps(app, [app.start], labels)) <= limit
+  claim last_miss(app, [app.start], labels) is none
   decreases labels.size
 
   if labels.last() is some(label) {
