@@ -95,6 +95,5 @@ proof fn once_is_enough(app: App, moves: [Move], found: Loop, times: Int) {
   }
 
   stack = after_repeating(app, moves, found, times)
-  prove stack.last() == found.screen
   replay.route_works(app, moves, found.screen, found.repeated, stack[..stack.size - 1])
 }

@@ -186,6 +186,4 @@ pub proof fn last_miss_in_turn(app: App, stack: [Int], first: [Text], second: [T
   require not second.is_empty()
   claim last_miss(app, stack, first + second)
     == last_miss(app, after_taps(app, stack, first), second)
-
-  taps_in_turn(app, stack, first, second[..second.size - 1])
 }

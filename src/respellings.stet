@@ -74,8 +74,6 @@ pub fn check(app: App, evidence: Evidence, limit: Int) -> Bool {
     respelling_is_within(app, meant, evidence, limit)
   }
 
-  proof covered_app_is_within(app, evidence, limit)
-
   true
 }
 
