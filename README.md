@@ -10,8 +10,8 @@ depending on its taps and results (see [Time and memory](#time-and-memory)).
 
 With no file, or with `-`, it reads standard input. It exits with 0 if the stack is bounded, with 1
 if it isn't, with 2 for a mistake in the description or trouble with a file, and with 3 if it's
-[unsure](#when-its-unsure) because a result never arrives. Any other code means that it crashed or ran
-out of memory.
+[unsure](#when-its-unsure) because a result never arrives or going back can miss its screen. Any other
+code means that it crashed or ran out of memory.
 
 ## Describing an app
 This is examples/pay-again.nav:
@@ -35,7 +35,7 @@ This is examples/pay-again.nav:
 |-|-|
 | `screen NAME COST` | A screen and the memory that it holds, in `KB` or `MB`. 1 MB is 1,000 KB. |
 | `tap LABEL -> ACTION` | Something that the user can do on the screen last named. |
-| `on RESULT -> ACTION` | What that screen does at once when the one above it returns RESULT. |
+| `on RESULT -> ACTION` | What that screen does at once when a `return` or a `back to` gives it RESULT. |
 | `home NAME` | The home screen. By default it's the first. |
 | `start NAME` | The screen at launch. By default it's home. |
 
@@ -44,11 +44,28 @@ This is examples/pay-again.nav:
 | `push NAME` | Opens a screen on top of this one. |
 | `replace NAME` | Swaps this screen for another. |
 | `return`, `return RESULT` | Removes this screen, and reveals the one beneath, which gets the result. |
+| `back to NAME`, `back to NAME with RESULT` | Removes this screen and all others above the nearest NAME beneath it, which gets the result. |
 | `home` | Clears the stack, and leaves only the home screen. |
 
 Names and results are one word, and a label may have spaces. `#` starts a comment, and indenting is
 optional. Give a button that can go two ways a tap for each, such as `Pay (approved)` and
 `Pay (declined)`. A plain Back button can be left out, since it only leads to an earlier stack.
+
+### Going back to a named screen
+`back to` leaves a whole flow at once, and the screens in between get nothing. A screen never counts as
+its own NAME. If no NAME is beneath, it *misses*: nothing is removed or delivered, and the screen stays
+on top.
+
+For Android's popUpTo, go back with a result, and let that screen's `on` do the rest:
+
+| To | On the screen that leaves | On Amount |
+|-|-|-|
+| pop up to Amount | `tap Edit -> back to Amount` | |
+| open Receipt, with `popUpTo(Amount)` | `tap Pay -> back to Amount with paid` | `on paid -> push Receipt` |
+| the same, with `inclusive = true` | `tap Pay -> back to Amount with paid` | `on paid -> replace Receipt` |
+| pop Amount too, and open nothing | `tap Cancel -> back to Amount with canceled` | `on canceled -> return` |
+
+Where a screen pops up to itself, write just the `push`, the `replace` or the `return`.
 
 ## The report
 `tmp/main examples/pay-again.nav` prints:
@@ -73,12 +90,15 @@ optional. Give a button that can go two ways a tap for each, such as `Pay (appro
       Pin returns ok
 
 With `tap Pay again -> replace Amount` it's bounded, and the report gives the heaviest stack instead.
-Screens that are never shown and results that never arrive are listed under "Not counted".
+Screens that are never shown, results that never arrive and names that can be missed are listed under
+"Not counted". A flow also has a line such as `Scanner goes back to Home with paid` for each `back to`
+that it can make with no such screen beneath inside the flow.
 
 Nested flows can need more taps than could ever be printed. So a stretch of over 20 taps that's needed
 more than once is listed once, as "Part 1", and a step then says "do part 1".
 
 ## When it's unsure
+### A result never arrives
 A misspelled result can make the peak too low or hide a loop. So if the stack is bounded, but a screen
 that can be shown has an `on` that never fires, the exit code is 3. With `return OK` for `return ok` in
 the example, the report begins and ends like this:
@@ -90,32 +110,61 @@ the example, the report begins and ends like this:
       Receipt is never shown
 
 To clear it, deal with each "never receives" line in one of these ways, and run it again:
-- Spell the result the same way on the `return` and on the `on`.
+- Spell the result the same way on the `return` or the `back to`, and on the `on`.
 - Add the `return` that's missing, or the `push` that opens its flow.
-- Move the `on` to the screen that pushes that flow, since only the screen directly beneath gets a result.
+- Move the `on` to the screen that pushes that flow, or that the `back to` names, since only the
+  revealed screen gets a result.
 - Remove the `on`, or comment it out, if the app really never gets that result.
 
 A screen that's never shown, an `on` on such a screen, and a result that no `on` waits for cause no
 doubt. A growing loop exits with 1 whatever else is misspelled.
 
+### Going back can miss
+A real app leaks when the screen that it pops to isn't there. So if the stack is bounded, but any taps
+cause a miss, the exit code is 3 too. The report gives the miss that's the fewest taps from launch, and
+lists each screen and name that can miss:
+
+    Unsure: the stack holds at most 39 MB as written, but going back can miss its screen.
+    ...
+    Detail misses Chat after these taps from launch:
+      1. On Home, tap History
+      2. On History, tap A payment
+      3. On Detail, tap Payee
+    ...
+    Not counted:
+      Detail can miss Chat
+
+That's the first line even if a result also never arrives. An unbounded app's misses are reported too,
+and it still exits with 1.
+
+To clear it, deal with each "can miss" line in one of these ways, and run it again:
+- Go back to a screen that's beneath on every way in, or use `return` or `home`.
+- Keep the named screen on the stack, by a `push` where it now does a `replace`.
+- If the app really acts differently on each way in, describe a screen for each, such as ChatDetail and
+  HistoryDetail, and give the `back to` only to the one that has Chat beneath.
+
 ## Time and memory
-Both grow with the number of actions times the number of results that a flow can return, so a flow with
-thousands of results is costly even in a short description. That's a known limit, which no real flow
-comes near: a chain twice as long as the last one below would take four times the memory. These are
-rough measurements, and test/large.sh runs the first two.
+Both grow with the number of actions times the number of ways out of a flow: the results that it can
+return, and the different `back to`s that leave it. So a flow with thousands of results, or that goes
+back to thousands of different NAMEs, is costly even in a short description. That's a known limit, which
+no real flow comes near: a chain twice as long as either of the last two below would take four times
+the memory. These are rough measurements, and test/large.sh runs the first three.
 
 | App | Time | Memory |
 |-|-|-|
-| 100,000 screens in a chain, with one tap and one `on` each, and one result | 0.2 s | 110 MB |
-| 100,000 screens that lead all over the app, with five taps and one `on` each, and eight results | 3 to 6 s | 330 MB |
-| 1,000 screens that can each return 1,000 results, with two taps each | 0.4 s | 170 MB |
-| The same, with 21 taps each | 9 s | 730 MB |
-| 4,000 screens that replace one another in a chain, each with a result of its own | 4 s | 1,400 MB |
+| 100,000 screens in a chain, with one tap and one `on` each, and one result | 0.3 s | 125 MB |
+| 100,000 screens that lead all over the app, with five taps and one `on` each, and eight results | 5 to 9 s | 410 MB |
+| 100,000 screens in a chain that each go back to the first, and can all miss it | 0.3 s | 140 MB |
+| 1,000 screens that can each return 1,000 results, with two taps each | 0.4 s | 180 MB |
+| The same, with 21 taps each | 10 s | 820 MB |
+| 4,000 screens that replace one another in a chain, each with a result of its own | 5 s | 1,550 MB |
+| 4,000 screens that push one another in a chain, each of which can miss a NAME of its own | 5 s | 2,200 MB |
 
 ## What's proved
 The proofs are about two definitions. src/format.stet says what a description's text means, and
-src/navigation.stet says what taps do to a real stack. In the second, returning is proved to reveal
-the screen directly beneath.
+src/navigation.stet says what taps do to a real stack. In the second, a `return` is proved to reveal
+the screen directly beneath. A `back to` is proved to reveal the nearest screen of that name beneath, to
+change nothing under it and to offer its result to that screen alone, or else to miss and change nothing.
 
 **Reading.** If a description is accepted, the app that's analyzed is the one that was written:
 - Every line is blank, a comment or a statement, so none is skipped.
@@ -131,8 +180,11 @@ program stops with a panic if a check fails. It's proved of an answer which pass
 - The peak's taps can all be made from launch, and they produce the peak's stack, whose screens'
   costs add up to the peak.
 - No taps, however many, make a heavier stack.
-- If it's called bounded, that stays so however the results on `return` and `on` lines are respelled.
-- If it's called unsure, some screen that taps can reach has an `on` that no taps can fire.
+- If it's called bounded, no taps cause a miss. However the results on `return`, `back to` and `on` lines
+  are respelled, there's still no miss and no heavier stack.
+- If it gives a miss, its taps can all be made from launch, and the last makes that screen miss that name.
+- If it's called unsure, it gives a miss, or some screen that taps can reach has an `on` that no taps can
+  fire.
 - A loop can be reached from launch and repeated any number of times. Each repetition leaves the same
   screens behind, and adds the same amount of memory, which is more than none.
 
@@ -140,20 +192,21 @@ Splitting a route into single taps and parts is proved to keep the same taps in 
 
 **The command.** Apart from its help, all that it writes to standard output is one report, made from
 the answer for the whole of its input. Given a valid command line that doesn't ask for help, it exits
-with 0 only if the stack is bounded however its results are respelled, with 1 only if a loop grows it
-forever, and with 3 only if it's bounded as written and has such an `on`. It exits with none of those
-unless the report was written. The proofs stop at the report's text.
+with 0 only if the stack is bounded and nothing can miss, however its results are respelled, with 1 only
+if a loop grows it forever, and with 3 only if it's bounded as written and has a miss or such an `on`. It
+exits with none of those unless the report was written. The proofs stop at the report's text.
 
 ## What's only tested
 Most of these are compared with a model phone that lists stacks, on thousands of generated apps of up
 to nine screens.
 - That every app gets an answer. This is also tried on apps of 60 screens, and test/large.sh runs very
   large ones.
-- That the taps to the peak are the fewest, and that the reported loop is the nearest.
+- That the taps to the peak are the fewest, and that the reported loop and miss are the nearest.
+- That an app which can miss is given a miss. It's only proved that it doesn't exit with 0.
 - The report's text. Tests make its printed taps on the phone, and compare the headline, the heaviest
-  stack and the screens left beneath a loop with what they get.
-- That the flows' returns and "Not counted" list just what the phone finds, and that a bounded app's
-  report begins "Unsure" just when it has a "never receives" line.
+  stack, the screens left beneath a loop and the miss with what they get.
+- That the flows' ways out and "Not counted", with its "can miss" lines, list just what the phone finds,
+  and that a bounded app's report begins "Unsure" just when it has a miss or a "never receives" line.
 - That a valid description is accepted, and that a refusal names the right line and problem. Generated
   apps are written out in varied layouts and read back, with and without planted mistakes.
 - That a table prints a name just as the taps do, with its columns in line.

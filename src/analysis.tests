@@ -126,6 +126,22 @@ test "going back stops at the nearest screen of that name, which is never the sc
   expect replay.follow(app, survey.summaries.moves, 0, route) == [0, 2]
 }
 
+test "README.md's popUpTo keeps the named screen, unless it's inclusive" {
+  text = """
+    screen Home 1 KB
+      tap send -> push Amount
+    screen Amount 2 KB
+      tap next -> push Confirm
+      on paid -> push Receipt
+    screen Confirm 4 KB
+      tap pay -> back to Amount with paid
+    screen Receipt 50 KB
+    """
+  expect peak_of(text) == "53: Home Amount Receipt, by send next pay"
+  inclusive = text.replace("push Receipt", "replace Receipt")
+  expect peak_of(inclusive) == "51: Home Receipt, by send next pay"
+}
+
 fn check_against_phone(app: App) {
   analysis = analyze(app)
   (:bounded(peak) | :unsure(peak)) = analysis.verdict else return  // loops.tests checks the rest.
