@@ -1,7 +1,10 @@
 # Notes
 
 ## Open questions about the spec
-None.
+- Should an unsure app pass if its peak fits the budget? The ticket for `--budget` says that a peak which
+  fits exits with 0, and doesn't mention "Unsure". That would break rules 8, 9 and 11, since the app may
+  miss, or a misspelled result may hide a heavier stack or a loop. So it keeps its "Unsure" report and exit
+  code 3, and giving a budget never makes a failing build pass.
 
 ## Rules that must always hold
 1. If I make the listed taps, I get the reported stack, and its screens' costs add up to the peak.
@@ -16,7 +19,7 @@ None.
    different screens, and README.md gives that limit.
 6. A description with a mistake in it is refused, with the line, and never analyzed in part.
 7. The app that's analyzed is the one I wrote: no line is dropped or misread, and nothing is added.
-8. An analysis exits with 0, 1 or 3 only if the whole report was written, and then it agrees with the
+8. An analysis exits with 0, 1, 3 or 4 only if the whole report was written, and then it agrees with the
    verdict.
 9. If it exits with 0, no misspelled result is hiding anything: however I respell the results on my
    `return`, `back to` and `on` lines, no taps make a stack heavier than the reported peak, or cause
@@ -25,13 +28,16 @@ None.
     cause a miss, or some screen that I can reach has an `on` that no taps can fire.
 11. If it exits with 0, no taps can cause a miss. If it reports one, the listed taps really end in that
     miss.
+12. If it says "Within budget", no taps make a stack heavier than the budget that I gave.
+13. It exits with 4 only if the listed taps really produce a stack heavier than that budget.
 
 ## Other rules
 - A screen may return a named result, and the screen beneath may react to it.
-- An `on` that never fires isn't refused. If its screen can be shown and the stack is bounded, the
-  verdict is "Unsure".
-- A `back to` that can miss isn't refused either. If the stack is bounded, the verdict is "Unsure", and
-  the first line speaks of the miss even if a result also never arrives.
+- An `on` that never fires isn't refused. If its screen can be shown and the stack is bounded and not over
+  budget, the verdict is "Unsure".
+- A `back to` that can miss isn't refused either. If the stack is bounded and not over budget, the verdict
+  is "Unsure", and the first line speaks of the miss even if a result also never arrives.
+- `--budget` can't be given twice, so a later one never loosens an earlier one.
 - When an `on` misses, the screen that has the `on` stays on top. The screens that were removed to
   reveal it stay removed.
 - Of several misses, one gets its taps listed: the one that's the fewest taps from launch.
