@@ -1,8 +1,9 @@
-// Decides whether an app's stack is bounded.
+// Decides whether an app's stack is bounded, and whether it fits a budget.
 import ./app { App }
 import ./ceiling { Evidence }
 import ./doubts
 import ./loops { Loop }
+import ./memory { Budget }
 import ./misses { Miss }
 import ./peaks { Peak }
 import ./replay
@@ -10,19 +11,36 @@ import ./respellings
 import ./survey { Survey }
 
 pub type Verdict =
-  | bounded(Peak)
+  | bounded(Peak)  // only if there's no budget
+  | within_budget(Peak, Budget)
+  | over_budget(Peak, Budget)
   | unsure(Peak)  // bounded as written, but going back can miss or a result never arrives
   | unbounded(Loop)
 
 pub data Analysis { survey: Survey, verdict: Verdict, miss: Miss? }
 
-pub fn analyze(app: App) -> Analysis {
-  claim if result.verdict is :bounded(peak) | :unsure(peak) {
+pub fn Verdict.peak(self) -> read Peak? {
+  match self {
+    :bounded(peak) | :within_budget(peak, _) | :over_budget(peak, _) | :unsure(peak) => peak
+    :unbounded(_) => none
+  }
+}
+
+pub fn analyze(app: App, budget: Budget? = none) -> Analysis {
+  claim if result.verdict.peak() is some(peak) {
     peaks.is_produced(app, result.survey.summaries.moves, peak)
       and ceiling.is_never_exceeded(app, peak.kilobytes)
   }
 
-  claim if result.verdict is :bounded(peak) {
+  claim match result.verdict {
+    :bounded(_) => budget is none
+    :within_budget(peak, allowed) => budget == allowed and peak.kilobytes <= allowed.kilobytes
+    :over_budget(peak, allowed) => budget == allowed and peak.kilobytes > allowed.kilobytes
+    :unsure(peak) => if budget is some(allowed) { peak.kilobytes <= allowed.kilobytes }
+    :unbounded(_) => true
+  }
+
+  claim if result.verdict is :bounded(peak) | :within_budget(peak, _) {
     respellings.never_exceed(app, peak.kilobytes)
       and respellings.never_miss(app)
       and result.miss is none
@@ -51,6 +69,12 @@ pub fn analyze(app: App) -> Analysis {
   peak = peaks.find(app, survey, beneath)
   evidence = Evidence { summaries: survey.summaries.by_screen, beneath }
   if not ceiling.check(app, evidence, peak.kilobytes) { panic("no stack is heavier than the peak") }
+
+  // The peak's taps really produce it, so no doubt can excuse a peak that's over budget.
+  if budget is some(allowed) and peak.kilobytes > allowed.kilobytes {
+    return Analysis { survey, verdict: :over_budget(peak, allowed), miss }
+  }
+
   if miss is not none or doubts.has_cause(app, survey) {
     return Analysis { survey, verdict: :unsure(peak), miss }
   }
@@ -59,5 +83,11 @@ pub fn analyze(app: App) -> Analysis {
     panic("no spelling hides a stack or a miss")
   }
 
-  Analysis { survey, verdict: :bounded(peak), miss }
+  verdict: Verdict = if budget is some(allowed) {
+    :within_budget(peak, allowed)
+  } else {
+    :bounded(peak)
+  }
+
+  Analysis { survey, verdict, miss }
 }

@@ -1,4 +1,4 @@
-// screenstack [FILE]
+// screenstack [--budget MB] [FILE]
 import cli
 import io
 import system
@@ -8,7 +8,9 @@ import ./description
 import ./doubts
 import ./format
 import ./loops
+import ./memory { Budget }
 import ./misses
+import ./peaks
 import ./report
 import ./respellings
 
@@ -16,23 +18,26 @@ const exit_bounded = 0
 const exit_unbounded = 1
 const exit_trouble = 2
 const exit_unsure = 3
+const exit_over_budget = 4
 
 // Finds the heaviest back stack that an app can build, or a loop that grows it forever.
 // Exits with 0 if the stack is bounded, with 1 if it isn't, and with 2 for any trouble.
 // Exits with 3 if it's bounded as written, but an `on` never fires, so a result may be misspelled,
 // or a `back to` can miss, because the screen that it names isn't beneath.
+// Exits with 4, in place of 0 or 3, if the heaviest stack is over the budget.
 data Options {
   file: cli.FileOrDash?,  // the app's description, or standard input if there's none
+  budget: Budget?,        // the most that the stack may hold, such as 64 or 23.5
 }
 
-Options is cli.Cli { file as "FILE" }
+Options is cli.Cli { file as "FILE", budget as "--budget MB" }
 
 fn main() -> u8 {
   // Apart from --help, nothing is printed but the report on an app that has all that the input
   // says.
   claim before io.write_stdout(output) {
     any io.Reader.read_all returned input {
-      any analyze(described) returned found {
+      any analyze(described, _) returned found {
         format.describes(format.lines_of(input), described)
           and any report.write(shown, told) returned text {
             identical(shown, described) and identical(told, found) and output == text.bytes
@@ -44,15 +49,17 @@ fn main() -> u8 {
   // A script can trust the exit code. Only --help exits with 0 and no verdict.
   claim (not io.Reader.read_all called and any cli.report returned code { result == code })
     or result == 2
-    or (io.write_stdout returned _ and any analyze(described) returned found {
+    or (io.write_stdout returned _ and any analyze(described, _) returned found {
       (if found.miss is some(miss) {
         misses.is_produced(described, found.survey.summaries.moves, miss)
       })
         and match found.verdict {
-          :bounded(peak) => result == 0
+          :bounded(peak) | :within_budget(peak, _) => result == 0
             and ceiling.is_never_exceeded(described, peak.kilobytes)
             and respellings.never_exceed(described, peak.kilobytes)
             and respellings.never_miss(described)
+          :over_budget(peak, _) =>
+            result == 4 and peaks.is_produced(described, found.survey.summaries.moves, peak)
           :unsure(peak) => result == 3
             and ceiling.is_never_exceeded(described, peak.kilobytes)
             and (found.miss is not none or doubts.has_unfired_handler(described))
@@ -69,19 +76,20 @@ fn main() -> u8 {
   claim io.Reader.read_all.calls.size <= 1 and io.reader_or_stdin.calls.size <= 1
   claim analyze.calls.size <= 1 and io.write_stdout.calls.size <= 1
 
-  options = cli.read<Options>("screenstack") catch e { return cli.report(e) }
+  options = cli.read<Options>("screenstack", reject_repeats: true) catch e { return cli.report(e) }
   bytes = io.reader_or_stdin(options.file?.path()).read_all() catch e { return complain("{e}") }
   app = description.parse(description.decode(bytes)) catch mistake {
     return complain("line {mistake.line}: {mistake.problem.message()}")
   }
 
-  analysis = analyze(app)
+  analysis = analyze(app, options.budget)
   io.write_stdout(report.write(app, analysis)) catch e {
     return complain("the report is incomplete: {e}")
   }
 
   match analysis.verdict {
-    :bounded(_) => exit_bounded
+    :bounded(_) | :within_budget(_, _) => exit_bounded
+    :over_budget(_, _) => exit_over_budget
     :unsure(_) => exit_unsure
     :unbounded(_) => exit_unbounded
   }

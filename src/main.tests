@@ -630,6 +630,118 @@ test "a growing loop is reported with a miss, and a screen never counts as its o
   })
 }
 
+test "a peak fits its budget unless it's more, even by 1 KB" with scenarios {
+  input = """
+    screen Home 14 MB
+      tap Send money -> push Amount
+    screen Amount 6 MB
+      tap Pay -> push Pin
+      on ok -> replace Receipt
+    screen Pin 800 KB
+      tap Enter -> return ok
+    screen Receipt 9.5 MB
+      tap Pay again -> replace Amount
+      tap Done -> home
+    """
+  rest = """
+    Heaviest stack, bottom first:
+      Home      14 MB
+      Receipt  9.5 MB
+
+    Taps from launch:
+      1. On Home, tap Send money
+      2. On Amount, tap Pay
+      3. On Pin, tap Enter
+
+    How each nested flow can return:
+      Amount never returns
+      Pin returns ok
+
+    """
+  within = "Within budget: the stack holds at most 23.5 MB, and"
+  over = "Over budget: the stack can hold 23.5 MB, but only"
+  with_tool(() => {
+    scenarios.write_file("pay.nav", input)
+    expect run_command("--budget 30", input: input)
+      == CommandResult { stdout: "{within} 30 MB is allowed.\n\n{rest}" }
+    expect run_command("--budget 23.50 pay.nav")
+      == CommandResult { stdout: "{within} 23.5 MB is allowed.\n\n{rest}" }
+    expect run_command("--budget 23.499 -", input: input)
+      == CommandResult { exit_code: 4, stdout: "{over} 23.499 MB is allowed.\n\n{rest}" }
+    expect run_command("", input: input)
+      == CommandResult { stdout: "Bounded: the stack holds at most 23.5 MB.\n\n{rest}" }
+  })
+}
+
+test "the budget may come after the file" with scenarios {
+  input = """
+    screen Home 14 MB
+      tap Scan -> push Scanner
+      on paid -> push Receipt
+    screen Scanner 48 MB
+      tap Code found -> push Amount
+    screen Amount 6 MB
+      tap Pay -> push Pin
+    screen Pin 800 KB
+      tap Enter -> back to Home with paid
+    screen Receipt 9.5 MB
+      tap Done -> return
+    """
+  stdout = """
+    Over budget: the stack can hold 68.8 MB, but only 64 MB is allowed.
+
+    Heaviest stack, bottom first:
+      Home      14 MB
+      Scanner   48 MB
+      Amount     6 MB
+      Pin      0.8 MB
+
+    Taps from launch:
+      1. On Home, tap Scan
+      2. On Scanner, tap Code found
+      3. On Amount, tap Pay
+
+    How each nested flow can return:
+      Scanner goes back to Home with paid
+      Amount goes back to Home with paid
+      Pin goes back to Home with paid
+      Receipt returns (no result)
+
+    """
+  with_tool(() => {
+    scenarios.write_file("scan.nav", input)
+    expect run_command("scan.nav --budget 64") == CommandResult { exit_code: 4, stdout }
+  })
+}
+
+test "a growing loop keeps its report and exit code, whatever the budget" with scenarios {
+  budget = each("0.001", "1000000")
+  with_tool(() => {
+    expect run_command("--budget {budget} pay-again.nav")
+      == CommandResult { exit_code: 1, stdout: run_command("pay-again.nav").stdout }
+  })
+}
+
+test "an unsure app can be over budget, but never within it" with scenarios {
+  slip = each("return OK", "back to Receipt with ok")
+  with_tool(() => {
+    scenarios.write_file("slip.nav", pay_again.replace("return ok", slip))
+    unsure = run_command("slip.nav").stdout
+    expect run_command("--budget 20.8 slip.nav") == CommandResult { exit_code: 3, stdout: unsure }
+
+    over = "Over budget: the stack can hold 20.8 MB, but only 20.799 MB is allowed."
+    expect run_command("--budget 20.799 slip.nav")
+      == CommandResult { exit_code: 4, stdout: unsure.replace(unsure.lines()[0], over) }
+  })
+}
+
+test "the help gives the budget and its exit code" with scenarios {
+  with_tool(() => {
+    help = run_command("--help").stdout
+    expect help.contains("--budget MB") and help.contains("Exits with 4")
+  })
+}
+
 test "the help gives the exit code for an unsure answer" with scenarios {
   with_tool(() => {
     help = run_command("--help").stdout
@@ -662,5 +774,24 @@ test "a mistake in a `back to` is refused with its line" with scenarios {
       == trouble(`line 4: there is no screen named "Hmoe"`)
     input = "{home}  on paid -> home\nscreen Pay 6 MB\n  tap Done -> back to Home paid\n"
     expect run_command("", input: input) == trouble("line 5: expected {forms}")
+  })
+}
+
+test "a budget that's wrong, missing or given twice is refused" with scenarios {
+  option = each(
+    "--budget 0",
+    "--budget 23.4996",
+    "--budget -5",
+    "--budget 64MB",
+    "--budget 1000000.001",
+    "--budget",
+    "--budget=",
+    "--budget payments.nav",
+    "--budget 1 --budget 64",
+  )
+  with_tool(() => {
+    expect run_command("payments.nav {option}")
+        is CommandResult { exit_code: 2, stdout: "", stderr }
+      and stderr.lines()[0].contains("--budget")
   })
 }

@@ -4,7 +4,7 @@ import unicode
 import ./analysis { Analysis }
 import ./app { App, Result, ScreenId }
 import ./loops { Loop }
-import ./memory
+import ./memory { Budget }
 import ./misses { Miss }
 import ./moves { Move, MoveId, split }
 import ./parts
@@ -18,6 +18,15 @@ pub fn write(app: App, analysis: Analysis) -> Text {
   numbers = parts.choose(moves, listed_moves(analysis))
   var sections = match analysis.verdict {
     :bounded(peak) => describe_peak(app, moves, peak, numbers, "Bounded: {describe_limit(peak)}.")
+    :within_budget(peak, budget) => {
+      headline = "Within budget: {describe_limit(peak)}, and {describe_budget(budget)}."
+      describe_peak(app, moves, peak, numbers, headline)
+    }
+    :over_budget(peak, budget) => {
+      held = memory.format(peak.kilobytes)
+      headline = "Over budget: the stack can hold {held}, but only {describe_budget(budget)}."
+      describe_peak(app, moves, peak, numbers, headline)
+    }
     :unsure(peak) => {
       doubt = if analysis.miss is none {
         "a result never arrives"
@@ -46,10 +55,13 @@ pub fn write(app: App, analysis: Analysis) -> Text {
 
 fn describe_limit(peak: Peak) -> Text { "the stack holds at most {memory.format(peak.kilobytes)}" }
 
+fn describe_budget(budget: Budget) -> Text { "{memory.format(budget.kilobytes)} is allowed" }
+
 // All the moves whose taps the report lists, which share one set of parts.
 fn listed_moves(analysis: Analysis) -> List<MoveId> {
   var listed = match analysis.verdict {
-    :bounded(peak) | :unsure(peak) => copy peak.route
+    :bounded(peak) | :within_budget(peak, _) | :over_budget(peak, _) | :unsure(peak) =>
+      copy peak.route
     :unbounded(found) => found.lead_in + found.repeated
   }
 

@@ -112,6 +112,34 @@ test "a larger app gets an answer too, and its printed taps give the printed num
   expect 50 < bounded_count < 450  // Deep stacks are well tried, and they aren't all that is.
 }
 
+// Tries budgets on each side of the heaviest stack that a phone finds.
+fn check_budgets(app: App) {
+  plain = report_on(app)
+  (headline, some(rest)) = plain.cut('\n') else panic("a report has several lines")
+  weights = explore(app, app.start, app.screens.size + 1).map((phone, _) => phone.weight(app))
+  heaviest = weights.max() else panic("the first screen is shown")
+  peak = memory.format(heaviest)
+  for kilobytes in max(heaviest - 1, 1)..=heaviest + 1 {
+    allowed = memory.format(kilobytes)
+    expected = if headline.starts_with("Unbounded") {
+      copy headline
+    } else if heaviest > kilobytes {
+      "Over budget: the stack can hold {peak}, but only {allowed} is allowed."
+    } else if headline.starts_with("Unsure") {
+      copy headline
+    } else {
+      "Within budget: the stack holds at most {peak}, and {allowed} is allowed."
+    }
+
+    expect write(app, analysis.analyze(app, Budget { kilobytes })) == "{expected}\n{rest}"
+  }
+}
+
+test "a budget changes just the first line, which agrees with the stacks that a phone finds" {
+  shape = each(Shape.all)
+  for seed in 0..1000 { check_budgets(sample_app(shape, seed)) }
+}
+
 test "a loop lists every screen that it leaves behind, and none that it replaces" {
   app = description.parse("""
     screen Home 1 MB
@@ -200,6 +228,8 @@ test "taps that are listed in parts still give the printed numbers" {
   expect report_on(app).contains("Part 1:") == (levels >= 4)
   check_report(app)
 }
+
+test "a budget leaves the parts as they are" { check_budgets(doubling_app(5, "Big")) }
 
 test "a miss shares its parts with the peak or the loop, and comes before them" {
   (prize, id, last_title) = each(("Big", 1, "Taps from launch:"), ("Feed", 2, "Left beneath Feed"))
