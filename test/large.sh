@@ -2,10 +2,10 @@
 # Runs the built program on apps far larger than a real one, whose stacks could never be listed.
 set -e
 
-# Usage: check EXIT_CODE HEADLINE, with the description on standard input.
+# Usage: check EXIT_CODE HEADLINE [OPTION], with the description on standard input.
 check() {
   code=0
-  "$PROGRAM" > report.txt || code=$?
+  "$PROGRAM" $3 > report.txt || code=$?
   headline=$(head -n 1 report.txt)
   if [ "$code" != "$1" ] || [ "$headline" != "$2" ]; then
     echo "expected $1 and \"$2\", but got $code and \"$headline\"" >&2
@@ -24,6 +24,8 @@ nested() {
 }
 nested Big | check 0 "Bounded: the stack holds at most 501 MB."
 [ "$(grep -c ', tap ' report.txt)" = 100001 ]  # a push for each screen, and one return
+nested Big |
+  check 0 "Within budget: the stack holds at most 501 MB, and 501 MB is allowed." --budget=501
 nested Home | check 1 "Unbounded: a loop adds 1 MB each time it's repeated."
 
 # 2^50,000 stacks, with each screen at the highest cost that's allowed.
@@ -33,7 +35,10 @@ awk 'BEGIN {
       print "screen S" i "_" side " 1000000 MB"
       if (i < 50000) print "tap left -> push S" i + 1 "_0\ntap right -> push S" i + 1 "_1"
     }
-}' | check 0 "Bounded: the stack holds at most 50000000000 MB."
+}' > heavy.nav
+check 0 "Bounded: the stack holds at most 50000000000 MB." < heavy.nav
+check 4 "Over budget: the stack can hold 50000000000 MB, but only 1000000 MB is allowed." \
+  --budget=1000000 < heavy.nav
 
 # The only way to the peak takes over 2^50,000 taps.
 awk 'BEGIN {
