@@ -46,6 +46,11 @@ pub fn analyze(app: App, budget: Budget? = none) -> Analysis {
       and result.miss is none
   }
 
+  claim if result.verdict is :within_budget(_, allowed) {
+    ceiling.is_never_exceeded(app, allowed.kilobytes)
+      and respellings.never_exceed(app, allowed.kilobytes)
+  }
+
   claim if result.verdict is :unsure(_) {
     result.miss is not none or doubts.has_unfired_handler(app)
   }

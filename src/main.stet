@@ -58,8 +58,9 @@ fn main() -> u8 {
             and ceiling.is_never_exceeded(described, peak.kilobytes)
             and respellings.never_exceed(described, peak.kilobytes)
             and respellings.never_miss(described)
-          :over_budget(peak, _) =>
-            result == 4 and peaks.is_produced(described, found.survey.summaries.moves, peak)
+          :over_budget(peak, budget) => result == 4
+            and peaks.is_produced(described, found.survey.summaries.moves, peak)
+            and peak.kilobytes > budget.kilobytes
           :unsure(peak) => result == 3
             and ceiling.is_never_exceeded(described, peak.kilobytes)
             and (found.miss is not none or doubts.has_unfired_handler(described))
@@ -67,6 +68,20 @@ fn main() -> u8 {
             result == 1 and loops.grows_forever(described, found.survey.summaries.moves, growing)
         }
     })
+
+  // The app is held to the budget on the command line, and passes only if no taps can exceed that.
+  claim before analyze(_, budget) {
+    any cli.read<Options> returned given { budget == given.budget }
+  }
+
+  claim if result == 0 {
+    every analyze(described, budget) returned _ {
+      if budget is some(allowed) {
+        ceiling.is_never_exceeded(described, allowed.kilobytes)
+          and respellings.never_exceed(described, allowed.kilobytes)
+      }
+    }
+  }
 
   claim never uses Console except [cli.read, cli.report, io.write_stdout]
 
