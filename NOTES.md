@@ -19,8 +19,8 @@
    different screens, and README.md gives that limit.
 6. A description with a mistake in it is refused, with the line, and never analyzed in part.
 7. The app that's analyzed is the one I wrote: no line is dropped or misread, and nothing is added.
-8. An analysis exits with 0, 1, 3 or 4 only if the whole report was written, and then it agrees with the
-   verdict.
+8. An analysis exits with 0, 1, 3 or 4 only if the whole report was written, and then it agrees with
+   the verdict.
 9. If it exits with 0, no misspelled result is hiding anything: however I respell the results on my
    `return`, `back to` and `on` lines, no taps make a stack heavier than the reported peak, or cause
    a miss.

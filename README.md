@@ -9,9 +9,10 @@ depending on its taps and results (see [Time and memory](#time-and-memory)).
     tmp/main examples/payments.nav
 
 With no file, or with `-`, it reads standard input. It exits with 0 if the stack is bounded, with 1
-if it isn't, with 2 for a mistake in the description or trouble with a file, and with 3 if it's
-[unsure](#when-its-unsure) because a result never arrives or going back can miss its screen. Any other
-code means that it crashed or ran out of memory.
+if it isn't, with 2 for a mistake in the description or an option or trouble with a file, with 3 if it's
+[unsure](#when-its-unsure) because a result never arrives or going back can miss its screen, and with 4
+if the peak is over a [budget](#holding-the-peak-to-a-budget). Any other code means that it crashed or ran
+out of memory.
 
 ## Describing an app
 This is examples/pay-again.nav:
@@ -97,6 +98,26 @@ that it can make with no such screen beneath inside the flow.
 Nested flows can need more taps than could ever be printed. So a stretch of over 20 taps that's needed
 more than once is listed once, as "Part 1", and a step then says "do part 1".
 
+## Holding the peak to a budget
+To have a build pass or fail on the peak, give `--budget MB` before or after the file:
+
+    $ tmp/main --budget 64 examples/payments.nav
+    Within budget: the stack holds at most 45.5 MB, and 64 MB is allowed.
+    ...
+    $ tmp/main examples/payments.nav --budget 23.5
+    Over budget: the stack can hold 45.5 MB, but only 23.5 MB is allowed.
+    ...
+
+The amount is written as a cost in MB is, without the unit: from 0.001 to 1000000, in whole KB. Any other
+is refused with exit code 2. A budget changes only the report's first line and the exit code.
+
+| The app | The first line begins | Exit code |
+|-|-|-|
+| Its peak is at most the budget | "Within budget" | 0 |
+| The same, but it's [unsure](#when-its-unsure), so the real peak may be higher | "Unsure", as with no budget | 3 |
+| Its peak is more, even by 1 KB, whether or not it would be unsure | "Over budget" | 4 |
+| It has a growing loop | "Unbounded", as with no budget | 1 |
+
 ## When it's unsure
 ### A result never arrives
 A misspelled result can make the peak too low or hide a loop. So if the stack is bounded, but a screen
@@ -172,16 +193,21 @@ change nothing under it and to offer its result to that screen alone, or else to
 - Each `tap` and `on` line gives that action to the nearest screen above it, and a screen has no others.
 - The start and home screens are the ones that are named, or else the defaults.
 
-The definition leaves it to Stet's library to split lines and words, and to read a cost's digits. That
-1 MB is 1,000 KB is only tested.
+A budget's amount is accepted just when it's a whole number of KB within a cost's limits, and is read as
+that number.
+
+The definition leaves it to Stet's library to split lines and words, and to read an amount's digits. That
+1 MB is 1,000 KB is only tested, and so is finding `--budget` on the command line.
 
 **The answer.** The searches aren't proved. Instead their answer is **checked on every run**, and the
 program stops with a panic if a check fails. It's proved of an answer which passes that:
 - The peak's taps can all be made from launch, and they produce the peak's stack, whose screens'
   costs add up to the peak.
 - No taps, however many, make a heavier stack.
-- If it's called bounded, no taps cause a miss. However the results on `return`, `back to` and `on` lines
-  are respelled, there's still no miss and no heavier stack.
+- If it's called bounded or within budget, no taps cause a miss. However the results on `return`,
+  `back to` and `on` lines are respelled, there's still no miss and no heavier stack.
+- A peak is called over budget just when it's more than the budget. If it's called within budget, no taps
+  make a stack heavier than the budget.
 - If it gives a miss, its taps can all be made from launch, and the last makes that screen miss that name.
 - If it's called unsure, it gives a miss, or some screen that taps can reach has an `on` that no taps can
   fire.
@@ -193,8 +219,10 @@ Splitting a route into single taps and parts is proved to keep the same taps in 
 **The command.** Apart from its help, all that it writes to standard output is one report, made from
 the answer for the whole of its input. Given a valid command line that doesn't ask for help, it exits
 with 0 only if the stack is bounded and nothing can miss, however its results are respelled, with 1 only
-if a loop grows it forever, and with 3 only if it's bounded as written and has a miss or such an `on`. It
-exits with none of those unless the report was written. The proofs stop at the report's text.
+if a loop grows it forever, and with 3 only if it's bounded as written and has a miss or such an `on`.
+With a budget, it exits with 0 only if no taps make a stack heavier than that, however the results are
+respelled, and with 4 only if the peak's taps do make one. It exits with none of those codes unless the
+report was written. The proofs stop at the report's text.
 
 ## What's only tested
 Most of these are compared with a model phone that lists stacks, on thousands of generated apps of up
@@ -206,7 +234,10 @@ to nine screens.
 - The report's text. Tests make its printed taps on the phone, and compare the headline, the heaviest
   stack, the screens left beneath a loop and the miss with what they get.
 - That the flows' ways out and "Not counted", with its "can miss" lines, list just what the phone finds,
-  and that a bounded app's report begins "Unsure" just when it has a miss or a "never receives" line.
+  and that a bounded app's report begins "Unsure" just when it has a miss or a "never receives" line and
+  isn't over budget.
+- That a budget changes just the first line, and that its words and amounts agree with the heaviest stack
+  that the phone finds, for budgets at that weight and 1 KB to each side.
 - That a valid description is accepted, and that a refusal names the right line and problem. Generated
   apps are written out in varied layouts and read back, with and without planted mistakes.
 - That a table prints a name just as the taps do, with its columns in line.
