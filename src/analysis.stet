@@ -19,15 +19,11 @@ pub type Verdict =
 
 pub data Analysis { survey: Survey, verdict: Verdict, miss: Miss? }
 
-pub fn Verdict.peak(self) -> read Peak? {
-  match self {
-    :bounded(peak) | :within_budget(peak, _) | :over_budget(peak, _) | :unsure(peak) => peak
-    :unbounded(_) => none
-  }
-}
-
 pub fn analyze(app: App, budget: Budget? = none) -> Analysis {
-  claim if result.verdict.peak() is some(peak) {
+  claim if result.verdict is :bounded(peak)
+      | :within_budget(peak, _)
+      | :over_budget(peak, _)
+      | :unsure(peak) {
     peaks.is_produced(app, result.survey.summaries.moves, peak)
       and ceiling.is_never_exceeded(app, peak.kilobytes)
   }
