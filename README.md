@@ -119,6 +119,8 @@ is refused with exit code 2. A budget changes only the report's first line and t
 | It has a growing loop | "Unbounded", as with no budget | 1 |
 
 ## When it's unsure
+A peak that's over budget exits with 4 in spite of either doubt below, and the report still lists them.
+
 ### A result never arrives
 A misspelled result can make the peak too low or hide a loop. So if the stack is bounded, but a screen
 that can be shown has an `on` that never fires, the exit code is 3. With `return OK` for `return ok` in
