@@ -184,10 +184,17 @@ the memory. These are rough measurements, and test/large.sh runs the first three
 | 4,000 screens that push one another in a chain, each of which can miss a NAME of its own | 5 s | 2,200 MB |
 
 ## What's proved
-The proofs are about two definitions. src/format.stet says what a description's text means, and
-src/navigation.stet says what taps do to a real stack. In the second, a `return` is proved to reveal
-the screen directly beneath. A `back to` is proved to reveal the nearest screen of that name beneath, to
-change nothing under it and to offer its result to that screen alone, or else to miss and change nothing.
+The proofs cover how a description is read, the answer that's worked out, and the exit code. **The
+report's text is only tested**, including its first line and the amounts and taps that it prints. So is
+getting an answer at all: the proofs only say that an answer which is given is right.
+
+They rest on two definitions: src/format.stet says what a description's text means, and
+src/navigation.stet says what taps do to a real stack.
+
+**Returning and going back.** By that second definition:
+- A `return` reveals the screen directly beneath.
+- A `back to` reveals the nearest screen of that name beneath, changes nothing under it, and offers its
+  result to that screen alone. With no such screen, it misses and changes nothing.
 
 **Reading.** If a description is accepted, the app that's analyzed is the one that was written:
 - Every line is blank, a comment or a statement, so none is skipped.
@@ -195,36 +202,40 @@ change nothing under it and to offer its result to that screen alone, or else to
 - Each `tap` and `on` line gives that action to the nearest screen above it, and a screen has no others.
 - The start and home screens are the ones that are named, or else the defaults.
 
-A budget's amount is accepted just when it's a whole number of KB within a cost's limits, and is read as
-that number.
+A budget's amount is read and limited just as a cost in MB is.
 
-The definition leaves it to Stet's library to split lines and words, and to read an amount's digits. That
-1 MB is 1,000 KB is only tested, and so is finding `--budget` on the command line.
+Stet's library is trusted to split lines and words, and to read an amount's digits. It's only tested that
+1 MB is 1,000 KB, and that a fraction of a KB is refused rather than rounded.
 
 **The answer.** The searches aren't proved. Instead their answer is **checked on every run**, and the
-program stops with a panic if a check fails. It's proved of an answer which passes that:
+program crashes with no report if a check fails. The checks are proved to guarantee these rules:
 - The peak's taps can all be made from launch, and they produce the peak's stack, whose screens'
   costs add up to the peak.
 - No taps, however many, make a heavier stack.
-- If it's called bounded or within budget, no taps cause a miss. However the results on `return`,
+- If the app is called bounded or within budget, no taps cause a miss. However the results on `return`,
   `back to` and `on` lines are respelled, there's still no miss and no heavier stack.
 - A peak is called over budget just when it's more than the budget. If it's called within budget, no taps
   make a stack heavier than the budget.
-- If it gives a miss, its taps can all be made from launch, and the last makes that screen miss that name.
-- If it's called unsure, it gives a miss, or some screen that taps can reach has an `on` that no taps can
-  fire.
-- A loop can be reached from launch and repeated any number of times. Each repetition leaves the same
-  screens behind, and adds the same amount of memory, which is more than none.
+- If a miss is given, its taps can all be made from launch, and the last one causes that miss.
+- If the answer is unsure, it gives a miss, or some screen that taps can reach has an `on` that no taps
+  can fire.
+- If a loop is given, it can be reached from launch and repeated any number of times. Each repetition
+  leaves the same screens behind, and makes the stack heavier by the same amount.
 
 Splitting a route into single taps and parts is proved to keep the same taps in the same order.
 
 **The command.** Apart from its help, all that it writes to standard output is one report, made from
 the answer for the whole of its input. Given a valid command line that doesn't ask for help, it exits
-with 0 only if the stack is bounded and nothing can miss, however its results are respelled, with 1 only
-if a loop grows it forever, and with 3 only if it's bounded as written and has a miss or such an `on`.
-With a budget, it exits with 0 only if no taps make a stack heavier than that, however the results are
-respelled, and with 4 only if the peak's taps do make one. It exits with none of those codes unless the
-report was written. The proofs stop at the report's text.
+with one of these codes only if the report was written, and:
+
+| Exit code | Only if |
+|-|-|
+| 0 | the stack is bounded, never exceeds the budget if there is one, and nothing can miss, however the results are respelled |
+| 1 | a loop grows the stack forever |
+| 3 | the stack is bounded as written, but going back can miss, or a screen that can be shown has an `on` that never fires |
+| 4 | the peak's taps make a stack heavier than the budget |
+
+Reading the command line is only tested: that it finds `--budget`, and opens the file that you named.
 
 ## What's only tested
 Most of these are compared with a model phone that lists stacks, on thousands of generated apps of up
