@@ -48,3 +48,52 @@ README.md or NOTES.md names each of these, so none counts as a bug.
 3. **Is the cost of thousands of results acceptable?** A 500 KB description of 8,000 screens that replace one
    another in a chain, each with a result of its own, took 17 s and 6.2 GB, with no warning. That's as
    README.md predicts, and only a generated description is likely to come near it.
+
+## 2027-01-07, of 97b604d (the same code, where the review above didn't look)
+**No bug was found.**
+
+### What was tried, on the built program
+- 32,000 generated apps of up to 274 screens, against a new model that counts taps exactly. Every one agreed.
+  - 12,318 were unbounded, and 6,248 of those could also miss. The nearest loop, the nearest miss, the flows'
+    ways out and "Not counted" were right for them too.
+  - 7,712 reports had parts, and 299 had a route of 2^63 - 1 taps or more. The taps were replayed on a stack
+    where a route had under 30,000, and otherwise only counted.
+- About 55 command lines: two files, an empty or non-UTF-8 file name, a folder, closed streams, the report
+  sent to its own input, a pasted dash in `--budget`, UTF-16 input, a terminal and non-blocking pipes.
+- Signals while it reads, works and writes, and limits on memory, stack, CPU time, open files and file size.
+  A run that was cut short never exited with 0, 1, 3 or 4. Running out of memory gave 102 or a signal.
+- 249 control, format and space characters, each in a name, a label and a result. None hid a loop: after a
+  result, each was refused or gave "Unsure". No control character or direction mark reached a report.
+- 30 large inputs, such as 100,000 taps or `on`s on one screen, 100,000 callers of one flow, and a 50 MB
+  line (0.6 s at most). The slowest was 400 screens that all replace one another, each with a result of its
+  own (25 s and 3.6 GB), which follows README.md's rule for time and memory.
+
+### For the owner to decide
+None of these breaks a rule in SPEC.md, README.md or NOTES.md. The three above are still open.
+
+1. **Should a build pass when a result has no `on` anywhere?** README.md says that this causes no doubt, so
+   a forgotten `on` can hide a loop. Unlike the first case above, it leaves no "Not counted" section at all:
+
+       screen Home 14 MB
+         tap Send -> push Pin
+         tap History -> push Receipt
+       screen Pin 1 MB
+         tap Enter -> return ok
+       screen Receipt 9 MB
+         tap Again -> push Pin
+
+   With `--budget 64` it's "Within budget" at 24 MB, and exits with 0. Add Receipt's forgotten
+   `on ok -> push Receipt`, and it's unbounded.
+2. **Should a budget allow for both screens of a `replace`?** NOTES.md says that the old one is gone before
+   the new one counts, but a phone may hold both while it switches. With `--budget 64`, a 48 MB Scanner that
+   has `tap Done -> replace Preview`, to a 40 MB Preview, is "Within budget" at 48 MB. Together they're 88 MB.
+3. **Should every refusal show the characters that can't be seen?** Only the refusals of lookalike and
+   invisible words do. The others rightly exit with 2, but can seem to be false:
+   - `push Home` with a zero-width space after it gives `there is no screen named "Home"`, beside `screen Home`.
+   - Joining two files with `cat`, where the second begins with a byte-order mark, gives `expected screen,
+     tap, on, start or home, but found "screen"`. If the first file pushes the second's first screen, Pay, it
+     gives `there is no screen named "Pay"` instead, at the line of the `push`, which has nothing wrong with it.
+4. **Should zero-width characters count when they change how a word looks?** NOTES.md says that they never do.
+   So two labels on one screen are refused as lookalikes if they're the flags of England and Scotland, or
+   Persian words that differ by a non-joiner (U+200C), though a reader can tell them apart. Rewording one
+   label gets around it.
