@@ -735,6 +735,63 @@ test "an unsure app can be over budget, but never within it" with scenarios {
   })
 }
 
+test "one lost line can't make an app pass its budget" with scenarios {
+  rest = """
+    Heaviest stack, bottom first:
+      Home     14 MB
+      History  18 MB
+
+    Taps from launch:
+      1. On Splash, tap Continue
+      2. On Home, tap History
+
+    How each nested flow can return:
+      Amount returns (no result), paid
+      Pin returns ok
+      History returns (no result)
+
+    Not counted:
+      Receipt is never shown
+      Share is never shown
+
+    """
+  unsure = "Unsure: the stack holds at most 32 MB as written, but a screen is never shown."
+  over = "Over budget: the stack can hold 32 MB, but only 31.999 MB is allowed."
+  with_tool(() => {
+    scenarios.write_file("cut.nav", payments.replace("  on paid -> push Receipt\n", ""))
+    expect run_command("--budget 40 cut.nav")
+      == CommandResult { exit_code: 3, stdout: "{unsure}\n\n{rest}" }
+    expect run_command("--budget 31.999 cut.nav")
+      == CommandResult { exit_code: 4, stdout: "{over}\n\n{rest}" }
+  })
+}
+
+test "a loop that's hidden by `return home` for `home` doesn't pass" with scenarios {
+  input = """
+    start Login
+    screen Home 90 MB
+      tap Again -> push Home
+    screen Login 3 MB
+      tap Done -> return home
+    """
+  stdout = """
+    Unsure: the stack holds at most 3 MB as written, but a screen is never shown.
+
+    Heaviest stack, bottom first:
+      Login  3 MB
+
+    Taps from launch:
+      (none)
+
+    Not counted:
+      Home is never shown
+
+    """
+  with_tool(() => {
+    expect run_command("", input: input) == CommandResult { exit_code: 3, stdout }
+  })
+}
+
 test "the help gives the budget and its exit code" with scenarios {
   with_tool(() => {
     help = run_command("--help").stdout
