@@ -5,6 +5,7 @@ import ./doubts
 import ./loops { Loop }
 import ./memory { Budget }
 import ./misses { Miss }
+import ./navigation
 import ./peaks { Peak }
 import ./replay
 import ./respellings
@@ -40,6 +41,7 @@ pub fn analyze(app: App, budget: Budget? = none) -> Analysis {
     respellings.never_exceed(app, peak.kilobytes)
       and respellings.never_miss(app)
       and result.miss is none
+      and navigation.can_show_every_screen(app)
   }
 
   claim if result.verdict is :within_budget(_, allowed) {

@@ -2,13 +2,9 @@
 // result may be misspelled, and then whatever it leads to wasn't counted.
 import ./app { App, Result, ScreenId }
 import ./ceiling { lists_every_delivery }
-import ./navigation { Taps, after_taps, ends_by_delivering, handler }
+import ./navigation { Taps, can_be_shown, ends_by_delivering, handler }
 import ./replay { all_justified }
 import ./survey { Survey }
-
-spec fn can_be_shown(app: App, screen: Int) -> Bool {
-  any taps: Taps { after_taps(app, [app.start], taps.labels).last() == screen }
-}
 
 spec fn waits_in_vain(app: App, screen: Int, outcome: Str) -> Bool {
   handler(app, screen, outcome) is not none

@@ -10,6 +10,7 @@ import ./format
 import ./loops
 import ./memory { Budget }
 import ./misses
+import ./navigation
 import ./peaks
 import ./report
 import ./respellings
@@ -58,6 +59,7 @@ fn main() -> u8 {
             and ceiling.is_never_exceeded(described, peak.kilobytes)
             and respellings.never_exceed(described, peak.kilobytes)
             and respellings.never_miss(described)
+            and navigation.can_show_every_screen(described)
           :over_budget(peak, budget) => result == 4
             and peaks.is_produced(described, found.survey.summaries.moves, peak)
             and peak.kilobytes > budget.kilobytes

@@ -70,6 +70,15 @@ pub spec fn after_taps(app: App, stack: [Int], labels: [Text]) -> [Int] {
   after_tap(app, after_taps(app, stack, labels[..labels.size - 1]), last)
 }
 
+// Whether some taps from launch leave the screen on top.
+pub spec fn can_be_shown(app: App, screen: Int) -> Bool {
+  any taps: Taps { after_taps(app, [app.start], taps.labels).last() == screen }
+}
+
+pub spec fn can_show_every_screen(app: App) -> Bool {
+  every screen in 0..app.screens.size { can_be_shown(app, screen) }
+}
+
 // Whether `screen` is offered `outcome` while the top screen performs an action. That includes a
 // result which a handler returns in its turn.
 pub spec fn delivers(app: App, stack: [Int], action: Action, screen: Int, outcome: Str) -> Bool {
