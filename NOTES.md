@@ -24,12 +24,15 @@
 9. If it exits with 0, no misspelled result is hiding anything: however I respell the results on my
    `return`, `back to` and `on` lines, no taps make a stack heavier than the reported peak, or cause
    a miss.
-10. It says "Unsure" and exits with 3 only if the stack is bounded as written, and either some taps
-    cause a miss, or some screen that I can reach has an `on` that no taps can fire.
+10. It says "Unsure" and exits with 3 only if the stack is bounded as written, and some taps cause a
+    miss, or some screen that I can reach has an `on` that no taps can fire, or no taps can show some
+    screen.
 11. If it exits with 0, no taps can cause a miss. If it reports one, the listed taps really end in that
     miss.
 12. If it says "Within budget", no taps make a stack heavier than the budget that I gave.
 13. It exits with 4 only if the listed taps really produce a stack heavier than that budget.
+14. If an analysis exits with 0, every screen that I described can be reached by some taps.
+15. If it says that a screen is never shown, no taps can show that screen.
 
 ## Other rules
 - A screen may return a named result, and the screen beneath may react to it.
@@ -37,6 +40,8 @@
   budget, the verdict is "Unsure".
 - A `back to` that can miss isn't refused either. If the stack is bounded and not over budget, the verdict
   is "Unsure", and the first line speaks of the miss even if a result also never arrives.
+- Nor is a screen that's never shown. If the stack is bounded and not over budget, the verdict is "Unsure",
+  and the first line speaks of it only if neither of those two doubts applies.
 - `--budget` can't be given twice, so a later one never loosens an earlier one.
 - When an `on` misses, the screen that has the `on` stays on top. The screens that were removed to
   reveal it stay removed.

@@ -1,7 +1,7 @@
 // Decides whether an app's stack is bounded, and whether it fits a budget.
 import ./app { App }
 import ./ceiling { Evidence }
-import ./doubts
+import ./doubts { Doubt }
 import ./loops { Loop }
 import ./memory { Budget }
 import ./misses { Miss }
@@ -9,13 +9,14 @@ import ./navigation
 import ./peaks { Peak }
 import ./replay
 import ./respellings
+import ./shown
 import ./survey { Survey }
 
 pub type Verdict =
   | bounded(Peak)  // only if there's no budget
   | within_budget(Peak, Budget)
   | over_budget(Peak, Budget)
-  | unsure(Peak)  // bounded as written, but going back can miss or a result never arrives
+  | unsure(Peak, Doubt)  // bounded as written, which may not be as it was meant
   | unbounded(Loop)
 
 pub data Analysis { survey: Survey, verdict: Verdict, miss: Miss? }
@@ -24,7 +25,7 @@ pub fn analyze(app: App, budget: Budget? = none) -> Analysis {
   claim if result.verdict is :bounded(peak)
       | :within_budget(peak, _)
       | :over_budget(peak, _)
-      | :unsure(peak) {
+      | :unsure(peak, _) {
     peaks.is_produced(app, result.survey.summaries.moves, peak)
       and ceiling.is_never_exceeded(app, peak.kilobytes)
   }
@@ -33,7 +34,7 @@ pub fn analyze(app: App, budget: Budget? = none) -> Analysis {
     :bounded(_) => budget is none
     :within_budget(peak, allowed) => budget == allowed and peak.kilobytes <= allowed.kilobytes
     :over_budget(peak, allowed) => budget == allowed and peak.kilobytes > allowed.kilobytes
-    :unsure(peak) => if budget is some(allowed) { peak.kilobytes <= allowed.kilobytes }
+    :unsure(peak, _) => if budget is some(allowed) { peak.kilobytes <= allowed.kilobytes }
     :unbounded(_) => true
   }
 
@@ -49,9 +50,7 @@ pub fn analyze(app: App, budget: Budget? = none) -> Analysis {
       and respellings.never_exceed(app, allowed.kilobytes)
   }
 
-  claim if result.verdict is :unsure(_) {
-    result.miss is not none or doubts.has_unfired_handler(app)
-  }
+  claim if result.verdict is :unsure(_, doubt) { doubts.is_founded(app, result.miss, doubt) }
 
   claim if result.miss is some(miss) {
     misses.is_produced(app, result.survey.summaries.moves, miss)
@@ -78,8 +77,9 @@ pub fn analyze(app: App, budget: Budget? = none) -> Analysis {
     return Analysis { survey, verdict: :over_budget(peak, allowed), miss }
   }
 
-  if miss is not none or doubts.has_cause(app, survey) {
-    return Analysis { survey, verdict: :unsure(peak), miss }
+  is_shown = shown.find(app, survey.summaries, beneath)
+  if doubts.find(app, survey.summaries, is_shown, miss) is some(doubt) {
+    return Analysis { survey, verdict: :unsure(peak, doubt), miss }
   }
 
   if not respellings.check(app, evidence, peak.kilobytes) {

@@ -8,7 +8,7 @@ import ./phone { Event, Phone, Shape, ample_depth, events_from, explore, sample_
 fn peak_of(text: Str) -> Text {
   app = description.parse(text)
   analysis = analyze(app)
-  (:bounded(peak) | :unsure(peak)) = analysis.verdict else return "unbounded"
+  (:bounded(peak) | :unsure(peak, _)) = analysis.verdict else return "unbounded"
   names = peak.stack.map(screen => app.screens[screen].name).join(" ")
   "{peak.kilobytes}: {names}, by {labels(analysis.survey.summaries.moves, peak.route).join(" ")}"
 }
@@ -144,7 +144,9 @@ test "README.md's popUpTo keeps the named screen, unless it's inclusive" {
 
 fn check_against_phone(app: App) {
   analysis = analyze(app)
-  (:bounded(peak) | :unsure(peak)) = analysis.verdict else return  // loops.tests checks the rest.
+
+  // loops.tests checks the rest.
+  (:bounded(peak) | :unsure(peak, _)) = analysis.verdict else return
   taps = labels(analysis.survey.summaries.moves, peak.route)
   var phone = Phone { stack: [app.start] }
   phone.tap_all(app, taps)
@@ -190,7 +192,7 @@ fn respell_return(edit rng: random.Rng, edit action: Action) {
 const spellings: List<Text> = ["yes", "no", "later"]
 
 fn check_respellings(app: App, seed: Int) {
-  :bounded(peak) = analyze(app).verdict else return
+  (:bounded(peak) | :unsure(peak, :unshown_screen)) = analyze(app).verdict else return
   var rng = random.new(seed)
   for _ in 0..5 {
     meant = respell(edit rng, app)
@@ -200,7 +202,7 @@ fn check_respellings(app: App, seed: Int) {
   }
 }
 
-test "if an app is called bounded, a phone finds no heavier stack or miss however it's respelled" {
+test "with no miss or unfired `on`, a phone finds no heavier stack or miss in any respelling" {
   shape = each(Shape.all)
   for seed in 0..5000 { check_respellings(sample_app(shape, seed), seed) }
 }
@@ -220,19 +222,26 @@ fn can_miss(events: Map<Event, Int>, screen: Int, action: Action) -> Bool {
   action is :back_to(name, result) and events.has(:missed(screen, name, result))
 }
 
-test "an unsure app with no miss is bounded once each `on` that a phone can't fire is removed" {
+test "once each miss and unfired `on` is removed, only a screen that's never shown is a doubt" {
   shape = each(Shape.all)
   var unsure_count = 0
   for seed in 0..2000 {
     var app = without_misses(sample_app(shape, seed))
-    :unsure(before) = analyze(app).verdict else continue
+    :unsure(before, :miss | :unfired_handler) = analyze(app).verdict else continue
     unsure_count += 1
-    events = events_from(app, explore(app, app.start, ample_depth))
+    explored = explore(app, app.start, ample_depth)
+    events = events_from(app, explored)
     for id, edit screen in app.screens {
       screen.handlers.retain((result, _) => events.has(:received(id, result)))
     }
 
-    expect analyze(app).verdict is :bounded(after) and after.kilobytes == before.kilobytes
+    verdict = analyze(app).verdict
+    if Set.of(explored.filter_map((phone, _) => phone.stack.last())).size == app.screens.size {
+      expect verdict is :bounded(after) and after.kilobytes == before.kilobytes
+    } else {
+      expect verdict is :unsure(after, :unshown_screen) and after.kilobytes == before.kilobytes
+    }
+
     check_respellings(app, seed)
   }
 

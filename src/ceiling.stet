@@ -1,10 +1,11 @@
 // Checks that no taps can make a stack heavier than a limit. The summaries and the most that can be
 // beneath each screen serve as evidence: if no single action leads outside them, no taps do.
-// So the same check shows that the summaries leave out no result that a screen can receive.
+// So the same check shows that the summaries leave out no result that a screen can receive,
+// and that the evidence leaves out no screen that can be shown.
 import ./app { Action, App, Result, ScreenId }
 import ./navigation {
-  Taps, after_taps, cost, delivers, ends_by_delivering, handler, perform, tap_action, uncovered,
-  weight,
+  Taps, after_taps, can_be_shown, cost, delivers, ends_by_delivering, handler, perform, tap_action,
+  uncovered, weight,
 }
 import ./summaries { Summary, may_receive }
 
@@ -31,9 +32,17 @@ pub spec fn lists_every_delivery(app: App, summaries: [Summary]) -> Bool {
   }
 }
 
+// No taps show a screen whose entry is none.
+pub spec fn lists_every_screen(app: App, beneath: [Int?]) -> Bool {
+  beneath.size == app.screens.size and every screen in 0..beneath.size {
+    if can_be_shown(app, screen) { beneath[screen] is not none }
+  }
+}
+
 pub fn check(app: App, evidence: Evidence, limit: Int) -> Bool {
   claim if result { is_never_exceeded(app, limit) }
   claim if result { lists_every_delivery(app, evidence.summaries) }
+  claim if result { lists_every_screen(app, evidence.beneath) }
 
   count = app.screens.size
   if evidence.summaries.size != count or evidence.beneath.size != count { return false }
@@ -44,6 +53,7 @@ pub fn check(app: App, evidence: Evidence, limit: Int) -> Bool {
 
   prove every taps: Taps {
     weight(app, after_taps(app, [app.start], taps.labels)) <= limit
+      and covers_stack(app, evidence, after_taps(app, [app.start], taps.labels))
   } by {
     taps_stay_covered(app, evidence, limit, taps.labels)
   }

@@ -1,42 +1,49 @@
-// Finds cause to doubt a peak: an `on` that never fires, on a screen that the user can reach. Its
-// result may be misspelled, and then whatever it leads to wasn't counted.
+// Finds cause to doubt a peak: a sign that the app which was meant isn't the one that was counted.
 import ./app { App, Result, ScreenId }
 import ./ceiling { lists_every_delivery }
-import ./navigation { Taps, can_be_shown, ends_by_delivering, handler }
-import ./replay { all_justified }
-import ./survey { Survey }
+import ./misses { Miss }
+import ./navigation { Taps, can_be_shown, can_show_every_screen, ends_by_delivering, handler }
+import ./shown
+import ./summaries { Summaries }
+
+pub type Doubt =
+  | miss             // a `back to` can miss its screen
+  | unfired_handler  // a screen that's shown has an `on` that never fires, so it may be misspelled
+  | unshown_screen   // no taps show some screen, so the line that leads there may be lost
 
 spec fn waits_in_vain(app: App, screen: Int, outcome: Str) -> Bool {
   handler(app, screen, outcome) is not none
     and every taps: Taps { not ends_by_delivering(app, taps.labels, screen, outcome) }
 }
 
-pub spec fn has_unfired_handler(app: App) -> Bool {
+spec fn has_unfired_handler(app: App) -> Bool {
   any screen: ScreenId {
     can_be_shown(app, screen) and any outcome: Result { waits_in_vain(app, screen, outcome) }
   }
 }
 
-pub fn has_cause(app: App, survey: Survey) -> Bool {
-  proved require all_justified(app, survey.summaries.moves)
-  proved require lists_every_delivery(app, survey.summaries.by_screen)
-  claim if result { has_unfired_handler(app) }
+pub spec fn is_founded(app: App, miss: Miss?, doubt: Doubt) -> Bool {
+  match doubt {
+    :miss => miss is not none
+    :unfired_handler => has_unfired_handler(app)
+    :unshown_screen => not can_show_every_screen(app)
+  }
+}
 
-  moves = survey.summaries.moves
-  for screen in 0..app.screens.size {
-    if not survey.from_start.reaches(screen) { continue }
-    unreceived = survey.summaries.unreceived_by(app, screen)
-    if unreceived.is_empty() { continue }
-
-    // The search's word that the screen is reached isn't taken on trust.
-    route = survey.from_start.to(moves, screen)
-    if replay.follow(app, moves, app.start, route).last() != screen {
-      panic("a route ends at its screen")
-    }
-
-    proof replay.route_works(app, moves, app.start, route, [])
-    return true
+// Of several doubts, picks the first, since it may be what causes the others.
+pub fn find(app: App, summaries: Summaries, is_shown: [Bool], miss: Miss?) -> Doubt? {
+  proved require shown.is_exact(app, is_shown), lists_every_delivery(app, summaries.by_screen)
+  claim match result {
+    some(doubt) => is_founded(app, miss, doubt)
+    none => miss is none and can_show_every_screen(app)
   }
 
-  false
+  if miss is not none { return :miss }
+  for screen in 0..app.screens.size {
+    if is_shown[screen] and not summaries.unreceived_by(app, screen).is_empty() {
+      return :unfired_handler
+    }
+  }
+
+  if is_shown.has(false) { :unshown_screen } else { none }
 }

@@ -24,7 +24,8 @@ const exit_over_budget = 4
 // Finds the heaviest back stack that an app can build, or a loop that grows it forever.
 // Exits with 0 if the stack is bounded, with 1 if it isn't, and with 2 for any trouble.
 // Exits with 3 if it's bounded as written, but an `on` never fires, so a result may be misspelled,
-// or a `back to` can miss, because the screen that it names isn't beneath.
+// or a `back to` can miss, because the screen that it names isn't beneath,
+// or a screen is never shown, so a line that leads to it may be missing.
 // Exits with 4, in place of 0 or 3, if the heaviest stack is over the budget.
 data Options {
   file: cli.FileOrDash?,  // the app's description, or standard input if there's none
@@ -63,9 +64,9 @@ fn main() -> u8 {
           :over_budget(peak, budget) => result == 4
             and peaks.is_produced(described, found.survey.summaries.moves, peak)
             and peak.kilobytes > budget.kilobytes
-          :unsure(peak) => result == 3
+          :unsure(peak, doubt) => result == 3
             and ceiling.is_never_exceeded(described, peak.kilobytes)
-            and (found.miss is not none or doubts.has_unfired_handler(described))
+            and doubts.is_founded(described, found.miss, doubt)
           :unbounded(growing) =>
             result == 1 and loops.grows_forever(described, found.survey.summaries.moves, growing)
         }
@@ -107,7 +108,7 @@ fn main() -> u8 {
   match analysis.verdict {
     :bounded(_) | :within_budget(_, _) => exit_bounded
     :over_budget(_, _) => exit_over_budget
-    :unsure(_) => exit_unsure
+    :unsure(_, _) => exit_unsure
     :unbounded(_) => exit_unbounded
   }
 }

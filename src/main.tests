@@ -195,7 +195,7 @@ test "a growing loop is reported even if a result never arrives" with scenarios 
   })
 }
 
-test "an unseen screen, its `on` and a result that nothing waits for cause no doubt"
+test "an unshown screen causes doubt, but not its `on` or a result that nothing waits for"
     with scenarios {
   input = """
     screen Home 10 MB
@@ -206,7 +206,7 @@ test "an unseen screen, its `on` and a result that nothing waits for cause no do
       on photo -> push Old
     """
   stdout = """
-    Bounded: the stack holds at most 65 MB.
+    Unsure: the stack holds at most 65 MB as written, but a screen is never shown.
 
     Heaviest stack, bottom first:
       Home    10 MB
@@ -223,7 +223,8 @@ test "an unseen screen, its `on` and a result that nothing waits for cause no do
 
     """
   with_tool(() => {
-    expect run_command("", input: input) == CommandResult { stdout }
+    expect run_command("", input: input) == CommandResult { exit_code: 3, stdout }
+    expect run_command("", input: input.cut_text("screen Old").0).exit_code == 0
   })
 }
 
@@ -284,7 +285,7 @@ test "what a misspelled result leaves out is listed" with scenarios {
 
 test "a peak may need no taps, and a name can't send escapes to the terminal" with scenarios {
   stdout = """
-    Bounded: the stack holds at most 1 MB.
+    Unsure: the stack holds at most 1 MB as written, but a screen is never shown.
 
     Heaviest stack, bottom first:
       A\u{fffd}c  1 MB
@@ -298,7 +299,7 @@ test "a peak may need no taps, and a name can't send escapes to the terminal" wi
     """
   with_tool(() => {
     expect run_command("", input: "screen A\u{1b}c 1 MB\nscreen B\u{1b}c 1 MB")
-      == CommandResult { stdout }
+      == CommandResult { exit_code: 3, stdout }
   })
 }
 
@@ -803,6 +804,7 @@ test "the help gives the exit code for an unsure answer" with scenarios {
   with_tool(() => {
     help = run_command("--help").stdout
     expect help.contains("Exits with 3 if") and help.contains("can miss")
+    expect help.contains("a screen is never shown")
   })
 }
 

@@ -3,7 +3,8 @@
 import ./app { Action, App, ScreenId }
 import ./moves { Move, MoveId, move_taps, route_taps }
 import ./navigation {
-  after_taps, handler, last_miss, last_miss_in_turn, miss_during, perform, tap_action, taps_in_turn,
+  Taps, after_taps, can_be_shown, handler, last_miss, last_miss_in_turn, miss_during, perform,
+  tap_action, taps_in_turn,
 }
 
 // Whether a move follows from the description and the moves before it.
@@ -136,6 +137,25 @@ pub proof fn route_ends_in_miss(app: App, moves: [Move], route: [MoveId], last: 
   route_works(app, moves, app.start, route, [])
   move_works(app, moves, last, stack[..stack.size - 1])
   last_miss_in_turn(app, [app.start], route_taps(moves, route), move_taps(moves, last))
+}
+
+// Any taps that show a move's screen, and then the move's own, show the screen that it opens.
+pub proof fn move_shows_its_target(app: App, moves: [Move], id: MoveId, target: ScreenId) {
+  require all_justified(app, moves), id < moves.size, app.target(moves[id].action) == target
+  require can_be_shown(app, moves[id].screen)
+  claim can_be_shown(app, target)
+
+  prove every taps: Taps {
+    if after_taps(app, [app.start], taps.labels).last() == moves[id].screen {
+      can_be_shown(app, target)
+    }
+  } by {
+    spec stack = after_taps(app, [app.start], taps.labels)
+    spec longer = Taps { labels: taps.labels + move_taps(moves, id) }
+    move_works(app, moves, id, stack[..stack.size - 1])
+    taps_in_turn(app, [app.start], taps.labels, move_taps(moves, id))
+    prove after_taps(app, [app.start], longer.labels).last() == target
+  }
 }
 
 // A move's taps perform its action whatever is beneath its screen, and their last one misses just

@@ -3,6 +3,7 @@ import printf
 import unicode
 import ./analysis { Analysis }
 import ./app { App, Result, ScreenId }
+import ./doubts { Doubt }
 import ./loops { Loop }
 import ./memory { Budget }
 import ./misses { Miss }
@@ -27,14 +28,8 @@ pub fn write(app: App, analysis: Analysis) -> Text {
       headline = "Over budget: the stack can hold {held}, but only {describe_budget(budget)}."
       describe_peak(app, moves, peak, numbers, headline)
     }
-    :unsure(peak) => {
-      doubt = if analysis.miss is none {
-        "a result never arrives"
-      } else {
-        "going back can miss its screen"
-      }
-
-      headline = "Unsure: {describe_limit(peak)} as written, but {doubt}."
+    :unsure(peak, doubt) => {
+      headline = "Unsure: {describe_limit(peak)} as written, but {describe_doubt(doubt)}."
       describe_peak(app, moves, peak, numbers, headline)
     }
     :unbounded(found) => describe_loop(app, moves, found, numbers)
@@ -57,10 +52,16 @@ fn describe_limit(peak: Peak) -> Text { "the stack holds at most {memory.format(
 
 fn describe_budget(budget: Budget) -> Text { "{memory.format(budget.kilobytes)} is allowed" }
 
+table describe_doubt(doubt: Doubt) -> Str {
+  :miss            => "going back can miss its screen"
+  :unfired_handler => "a result never arrives"
+  :unshown_screen  => "a screen is never shown"
+}
+
 // All the moves whose taps the report lists, which share one set of parts.
 fn listed_moves(analysis: Analysis) -> List<MoveId> {
   var listed = match analysis.verdict {
-    :bounded(peak) | :within_budget(peak, _) | :over_budget(peak, _) | :unsure(peak) =>
+    :bounded(peak) | :within_budget(peak, _) | :over_budget(peak, _) | :unsure(peak, _) =>
       copy peak.route
     :unbounded(found) => found.lead_in + found.repeated
   }

@@ -67,6 +67,8 @@ fn check_report(app: App) {
         "Unsure: the stack holds at most {peak} as written, but going back can miss its screen."
       } else if report.contains(" never receives ") {
         "Unsure: the stack holds at most {peak} as written, but a result never arrives."
+      } else if report.contains(" is never shown") {
+        "Unsure: the stack holds at most {peak} as written, but a screen is never shown."
       } else {
         "Bounded: the stack holds at most {peak}."
       }
@@ -104,7 +106,7 @@ test "a larger app gets an answer too, and its printed taps give the printed num
   for seed in 0..500 {
     app = if goes_back { going_back(large_app(seed), seed) } else { large_app(seed) }
     check_report(app)
-    if analysis.analyze(app).verdict is :bounded(peak) | :unsure(peak) and peak.stack.size > 5 {
+    if analysis.analyze(app).verdict is :bounded(peak) | :unsure(peak, _) and peak.stack.size > 5 {
       bounded_count += 1
     }
   }
@@ -277,7 +279,9 @@ test "a stretch that's needed twice is a part only if it's over 20 taps" {
 
 test "a route with more taps than an Int can count gets a short report" {
   report = report_on(doubling_app(200, "Big"))
-  expect report.starts_with("Bounded: the stack holds at most 901 MB.")
+  expect report.lines()[0]
+    == "Unsure: the stack holds at most 901 MB as written, but a screen is never shown."
+  expect lines_under(report, "Not counted:") == ["Feed is never shown"]
   expect report.lines().size < 2000
 }
 

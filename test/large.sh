@@ -26,6 +26,9 @@ nested Big | check 0 "Bounded: the stack holds at most 501 MB."
 [ "$(grep -c ', tap ' report.txt)" = 100001 ]  # a push for each screen, and one return
 nested Big |
   check 0 "Within budget: the stack holds at most 501 MB, and 501 MB is allowed." --budget=501
+nested Big | grep -v '^on done -> push' |
+  check 3 "Unsure: the stack holds at most 101 MB as written, but a screen is never shown."
+[ "$(grep '^  .* is never shown$' report.txt)" = '  Big is never shown' ]
 nested Home | check 1 "Unbounded: a loop adds 1 MB each time it's repeated."
 
 # 2^50,000 stacks, with each screen at the highest cost that's allowed.
@@ -33,6 +36,7 @@ awk 'BEGIN {
   for (i = 1; i <= 50000; i++)
     for (side = 0; side < 2; side++) {
       print "screen S" i "_" side " 1000000 MB"
+      if (i == 1) print "tap switch -> replace S1_" 1 - side
       if (i < 50000) print "tap left -> push S" i + 1 "_0\ntap right -> push S" i + 1 "_1"
     }
 }' > heavy.nav
