@@ -19,7 +19,12 @@ pub type Verdict =
   | unsure(Peak, Doubt)  // bounded as written, which may not be as it was meant
   | unbounded(Loop)
 
-pub data Analysis { survey: Survey, verdict: Verdict, miss: Miss? }
+pub data Analysis {
+  survey: Survey,
+  verdict: Verdict,
+  miss: Miss?,
+  is_shown: List<Bool>,  // by screen
+}
 
 pub fn analyze(app: App, budget: Budget? = none) -> Analysis {
   claim if result.verdict is :bounded(peak)
@@ -60,26 +65,29 @@ pub fn analyze(app: App, budget: Budget? = none) -> Analysis {
     loops.grows_forever(app, result.survey.summaries.moves, found)
   }
 
+  claim shown.is_exact(app, result.is_shown)
+
   survey = Survey(app)
   if not replay.check_moves(app, survey.summaries.moves) { panic("every move can be made") }
   miss = misses.find(app, survey)
   if loops.find(app, survey) is some(found) {
-    return Analysis { survey, verdict: :unbounded(found), miss }
+    is_shown = shown.find_unbounded(app, survey.summaries)
+    return Analysis { survey, verdict: :unbounded(found), miss, is_shown }
   }
 
   beneath = peaks.most_beneath(app, survey)
   peak = peaks.find(app, survey, beneath)
   evidence = Evidence { summaries: survey.summaries.by_screen, beneath }
   if not ceiling.check(app, evidence, peak.kilobytes) { panic("no stack is heavier than the peak") }
+  is_shown = shown.find(app, survey.summaries, beneath)
 
   // The peak's taps really produce it, so no doubt can excuse a peak that's over budget.
   if budget is some(allowed) and peak.kilobytes > allowed.kilobytes {
-    return Analysis { survey, verdict: :over_budget(peak, allowed), miss }
+    return Analysis { survey, verdict: :over_budget(peak, allowed), miss, is_shown }
   }
 
-  is_shown = shown.find(app, survey.summaries, beneath)
   if doubts.find(app, survey.summaries, is_shown, miss) is some(doubt) {
-    return Analysis { survey, verdict: :unsure(peak, doubt), miss }
+    return Analysis { survey, verdict: :unsure(peak, doubt), miss, is_shown }
   }
 
   if not respellings.check(app, evidence, peak.kilobytes) {
@@ -92,5 +100,5 @@ pub fn analyze(app: App, budget: Budget? = none) -> Analysis {
     :bounded(peak)
   }
 
-  Analysis { survey, verdict, miss }
+  Analysis { survey, verdict, miss, is_shown }
 }

@@ -39,21 +39,23 @@ pub spec fn lists_every_screen(app: App, beneath: [Int?]) -> Bool {
   }
 }
 
-pub fn check(app: App, evidence: Evidence, limit: Int) -> Bool {
-  claim if result { is_never_exceeded(app, limit) }
+// With no limit, as for a stack that grows forever, the amounts in the evidence are ignored.
+pub fn check(app: App, evidence: Evidence, limit: Int?) -> Bool {
+  claim if result and limit is some(kilobytes) { is_never_exceeded(app, kilobytes) }
   claim if result { lists_every_delivery(app, evidence.summaries) }
   claim if result { lists_every_screen(app, evidence.beneath) }
 
   count = app.screens.size
   if evidence.summaries.size != count or evidence.beneath.size != count { return false }
-  if limit < 0 or not evidence.allows(app.start, 0) { return false }
+  if limit is some(kilobytes) and kilobytes < 0 { return false }
+  if not evidence.allows(limit, app.start, 0) { return false }
   for screen in 0..count {
     if not check_screen(app, evidence, limit, screen) { return false }
   }
 
   prove every taps: Taps {
-    weight(app, after_taps(app, [app.start], taps.labels)) <= limit
-      and covers_stack(app, evidence, after_taps(app, [app.start], taps.labels))
+    is_within(weight(app, after_taps(app, [app.start], taps.labels)), limit)
+      and covers_stack(app, evidence, limit, after_taps(app, [app.start], taps.labels))
   } by {
     taps_stay_covered(app, evidence, limit, taps.labels)
   }
@@ -63,25 +65,32 @@ pub fn check(app: App, evidence: Evidence, limit: Int) -> Bool {
   true
 }
 
-fn check_screen(app: App, evidence: Evidence, limit: Int, screen: ScreenId) -> Bool {
+fn check_screen(app: App, evidence: Evidence, limit: Int?, screen: ScreenId) -> Bool {
   require screen < app.screens.size, screen < evidence.summaries.size
   claim if result { covers_screen(app, evidence, limit, screen) }
 
   most = evidence.beneath[screen] else return true
   summary = evidence.summaries[screen]
-  most + app.screens[screen].cost <= limit
-    and app.screens[screen].taps.all((_, action) => summary.can(action))
-    and summary.onward.all((action, _) => check_action(app, evidence, screen, most, action))
+  if limit is some(kilobytes) and most + app.screens[screen].cost > kilobytes { return false }
+  app.screens[screen].taps.all((_, action) => summary.can(action))
+    and summary.onward.all((action, _) => check_action(app, evidence, limit, screen, most, action))
 }
 
-fn check_action(app: App, evidence: Evidence, screen: ScreenId, most: Int, action: Action) -> Bool {
+fn check_action(
+  app: App,
+  evidence: Evidence,
+  limit: Int?,
+  screen: ScreenId,
+  most: Int,
+  action: Action,
+) -> Bool {
   claim if result and is_listed(evidence, screen, action) {
-    covers_action(app, evidence, screen, most, action)
+    covers_action(app, evidence, limit, screen, most, action)
   }
 
   summary = evidence.summaries[screen]
   match action {
-    :push(target) => evidence.allows(target, most + app.screens[screen].cost)
+    :push(target) => evidence.allows(limit, target, most + app.screens[screen].cost)
       and evidence.summaries[target].returns.all((outcome, _) => {
         reaction = app.screens[screen].handlers.get(outcome) else return true
         summary.can(reaction)
@@ -91,17 +100,17 @@ fn check_action(app: App, evidence: Evidence, screen: ScreenId, most: Int, actio
         reaction = app.screens[screen].handlers.get(outcome) else return true
         summary.can(reaction)
       })
-    :replace(target) => evidence.allows(target, most)
+    :replace(target) => evidence.allows(limit, target, most)
       and evidence.summaries[target].returns.all((outcome, _) => summary.returns.has(outcome))
       and evidence.summaries[target].goes_back.all((exit, _) => summary.goes_back.has(exit))
-    :home => evidence.allows(app.home, 0)
+    :home => evidence.allows(limit, app.home, 0)
     :back(_) | :back_to(_, _) => true
   }
 }
 
 // Whether the evidence allows for a screen being shown with this much beneath it.
-fn Evidence.allows(self, screen: ScreenId, kilobytes: Int) -> Bool {
-  claim result == is_allowed(self, screen, kilobytes)
+fn Evidence.allows(self, limit: Int?, screen: ScreenId, kilobytes: Int) -> Bool {
+  claim result == is_allowed(self, limit, screen, kilobytes)
 
-  @beneath.get(screen) is some(some(most)) and kilobytes <= most
+  @beneath.get(screen) is some(some(most)) and (limit is none or kilobytes <= most)
 }

@@ -50,3 +50,12 @@ test "the check rejects summaries that hide a screen by missing a `back to`" {
   for screen in 1..each(1..4) { summaries[screen].goes_back.clear() }
   expect not check(app, Evidence { summaries, beneath: [0, 1, 11, none] }, 31)
 }
+
+test "with no limit, the check accepts a growing loop, but not evidence that leaves out a screen" {
+  app = description.parse("{text}\ntap again -> push Home\nscreen Unused 1 KB")
+  summaries = summarize(app).by_screen
+  var beneath: List<Int?> = [0, 0, 0, 0, none]
+  expect check(app, Evidence { summaries, beneath }, none)
+  beneath[each(0..4)] = none
+  expect not check(app, Evidence { summaries, beneath }, none)
+}

@@ -169,7 +169,7 @@ fn unused_lines(app: App, analysis: Analysis) -> List<Text> {
   missable = analysis.miss.map(_ => misses.names_by_screen(app, survey))
   var lines = List<Text>()
   for id, screen in app.screens {
-    if not survey.from_start.reaches(id) {
+    if not analysis.is_shown[id] {
       lines.push("{screen.name} is never shown")
       continue
     }

@@ -1,7 +1,7 @@
 // Settles which screens taps can show, and takes nothing on trust from the searches. It follows
 // each move once, since replaying a route to every screen would take quadratic time.
 import ./app { App, ScreenId }
-import ./ceiling { lists_every_screen }
+import ./ceiling { Evidence, lists_every_screen }
 import ./navigation { can_be_shown }
 import ./replay { all_justified }
 import ./summaries { Summaries }
@@ -22,6 +22,20 @@ pub fn find(app: App, summaries: Summaries, beneath: [Int?]) -> List<Bool> {
     if most is not none and not is_shown[screen] {
       panic("moves lead to each screen that's listed")
     }
+  }
+
+  is_shown
+}
+
+// The same for an app with no peak, whose summaries haven't been checked yet.
+pub fn find_unbounded(app: App, summaries: Summaries) -> List<Bool> {
+  proved require all_justified(app, summaries.moves)
+  claim is_exact(app, result)
+
+  is_shown = follow_moves(app, summaries)
+  beneath: List<Int?> = is_shown.map(is_marked => if is_marked { 0 } else { none })
+  if not ceiling.check(app, Evidence { summaries: summaries.by_screen, beneath }, none) {
+    panic("no taps show another screen")
   }
 
   is_shown

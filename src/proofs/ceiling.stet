@@ -2,10 +2,14 @@
 // stack to a covered one, and a covered stack is within the limit.
 part of ceiling
 
-spec fn is_allowed(evidence: Evidence, screen: Int, kilobytes: Int) -> Bool {
+spec fn is_within(kilobytes: Int, limit: Int?) -> Bool {
+  if limit is some(most) { kilobytes <= most } else { true }
+}
+
+spec fn is_allowed(evidence: Evidence, limit: Int?, screen: Int, kilobytes: Int) -> Bool {
   0 <= screen < evidence.beneath.size
     and evidence.beneath[screen] is some(most)
-    and kilobytes <= most
+    and (limit is none or kilobytes <= most)
 }
 
 spec fn is_listed(evidence: Evidence, screen: Int, action: Action) -> Bool {
@@ -54,49 +58,57 @@ spec fn inherits(evidence: Evidence, screen: Int, replacement: Int) -> Bool {
 spec fn covers_action(
   app: App,
   evidence: Evidence,
+  limit: Int?,
   screen: Int,
   most: Int,
   action: Action,
 ) -> Bool {
   match action {
-    :push(target) => is_allowed(evidence, target, most + cost(app, screen))
+    :push(target) => is_allowed(evidence, limit, target, most + cost(app, screen))
       and expects(app, evidence, screen, target)
-    :replace(target) => is_allowed(evidence, target, most) and inherits(evidence, screen, target)
-    :home => is_allowed(evidence, app.home, 0)
+    :replace(target) =>
+      is_allowed(evidence, limit, target, most) and inherits(evidence, screen, target)
+    :home => is_allowed(evidence, limit, app.home, 0)
     :back(_) | :back_to(_, _) => true
   }
 }
 
-spec fn covers_screen(app: App, evidence: Evidence, limit: Int, screen: Int) -> Bool {
+spec fn covers_screen(app: App, evidence: Evidence, limit: Int?, screen: Int) -> Bool {
   if not 0 <= screen < min(app.screens.size, min(evidence.summaries.size, evidence.beneath.size)) {
     return false
   }
 
   most = evidence.beneath[screen] else return true
-  most + cost(app, screen) <= limit
+  is_within(most + cost(app, screen), limit)
     and (every _, action in app.screens[screen].taps { is_listed(evidence, screen, action) })
     and every action, _ in evidence.summaries[screen].onward {
-      covers_action(app, evidence, screen, most, action)
+      covers_action(app, evidence, limit, screen, most, action)
     }
 }
 
-spec fn covers_app(app: App, evidence: Evidence, limit: Int) -> Bool {
+spec fn covers_app(app: App, evidence: Evidence, limit: Int?) -> Bool {
   every screen in 0..evidence.beneath.size { covers_screen(app, evidence, limit, screen) }
 }
 
-spec fn covers_stack(app: App, evidence: Evidence, stack: [Int]) -> Bool {
+spec fn covers_stack(app: App, evidence: Evidence, limit: Int?, stack: [Int]) -> Bool {
   top = stack.last() else return true
   rest = stack[..stack.size - 1]
-  covers_stack(app, evidence, rest)
-    and is_allowed(evidence, top, weight(app, rest))
+  covers_stack(app, evidence, limit, rest)
+    and is_allowed(evidence, limit, top, weight(app, rest))
     and (rest.is_empty() or expects(app, evidence, rest[rest.size - 1], top))
 }
 
 // What a return or going back uncovers is covered, and its top screen is ready for the result.
-proof fn revealed_screen_is_ready(app: App, evidence: Evidence, stack: [Int], action: Action) {
-  require covers_stack(app, evidence, stack)
+proof fn revealed_screen_is_ready(
+  app: App,
+  evidence: Evidence,
+  limit: Int?,
+  stack: [Int],
+  action: Action,
+) {
+  require covers_stack(app, evidence, limit, stack)
   require not stack.is_empty(), is_listed(evidence, stack[stack.size - 1], action)
-  claim covers_stack(app, evidence, uncovered(stack, action))
+  claim covers_stack(app, evidence, limit, uncovered(stack, action))
   claim if action is :back(outcome) | :back_to(_, outcome)
       and uncovered(stack, action).last() is some(revealed) {
     is_ready_for(app, evidence, revealed, outcome)
@@ -106,27 +118,27 @@ proof fn revealed_screen_is_ready(app: App, evidence: Evidence, stack: [Int], ac
 
   rest = stack[..stack.size - 1]
   if action is :back_to(name, _) and rest.last() is some(next) and next != name {
-    revealed_screen_is_ready(app, evidence, rest, action)
+    revealed_screen_is_ready(app, evidence, limit, rest, action)
   }
 }
 
 proof fn action_stays_covered(
   app: App,
   evidence: Evidence,
-  limit: Int,
+  limit: Int?,
   stack: [Int],
   action: Action,
 ) {
-  require covers_app(app, evidence, limit), covers_stack(app, evidence, stack)
+  require covers_app(app, evidence, limit), covers_stack(app, evidence, limit, stack)
   require not stack.is_empty(), is_listed(evidence, stack[stack.size - 1], action)
-  claim covers_stack(app, evidence, perform(app, stack, action))
+  claim covers_stack(app, evidence, limit, perform(app, stack, action))
   decreases stack.size
 
   top = stack[stack.size - 1]
   most = evidence.beneath[top] else return
-  prove covers_action(app, evidence, top, most, action)
+  prove covers_action(app, evidence, limit, top, most, action)
   if action is :back(outcome) | :back_to(_, outcome) {
-    revealed_screen_is_ready(app, evidence, stack, action)
+    revealed_screen_is_ready(app, evidence, limit, stack, action)
     left = uncovered(stack, action)
     revealed = left.last() else return
     reaction = handler(app, revealed, outcome) else return
@@ -134,10 +146,12 @@ proof fn action_stays_covered(
   }
 }
 
-proof fn taps_stay_covered(app: App, evidence: Evidence, limit: Int, labels: [Text]) {
-  require covers_app(app, evidence, limit), is_allowed(evidence, app.start, 0), limit >= 0
-  claim covers_stack(app, evidence, after_taps(app, [app.start], labels))
-  claim weight(app, after_taps(app, [app.start], labels)) <= limit
+proof fn taps_stay_covered(app: App, evidence: Evidence, limit: Int?, labels: [Text]) {
+  require covers_app(app, evidence, limit),
+    is_allowed(evidence, limit, app.start, 0),
+    is_within(0, limit)
+  claim covers_stack(app, evidence, limit, after_taps(app, [app.start], labels))
+  claim is_within(weight(app, after_taps(app, [app.start], labels)), limit)
   decreases labels.size
 
   if labels.last() is some(label) {
@@ -158,12 +172,13 @@ proof fn taps_stay_covered(app: App, evidence: Evidence, limit: Int, labels: [Te
 proof fn action_delivers_what_is_listed(
   app: App,
   evidence: Evidence,
+  limit: Int?,
   stack: [Int],
   action: Action,
   screen: Int,
   outcome: Text,
 ) {
-  require covers_stack(app, evidence, stack)
+  require covers_stack(app, evidence, limit, stack)
   require not stack.is_empty(), is_listed(evidence, stack[stack.size - 1], action)
   claim if delivers(app, stack, action, screen, outcome) {
     may_receive(evidence.summaries, screen, outcome)
@@ -172,22 +187,24 @@ proof fn action_delivers_what_is_listed(
   decreases stack.size
 
   (:back(returned) | :back_to(_, returned)) = action else return
-  revealed_screen_is_ready(app, evidence, stack, action)
+  revealed_screen_is_ready(app, evidence, limit, stack, action)
   left = uncovered(stack, action)
   revealed = left.last() else return
   reaction = handler(app, revealed, returned) else return
-  action_delivers_what_is_listed(app, evidence, left, reaction, screen, outcome)
+  action_delivers_what_is_listed(app, evidence, limit, left, reaction, screen, outcome)
 }
 
 proof fn taps_deliver_what_is_listed(
   app: App,
   evidence: Evidence,
-  limit: Int,
+  limit: Int?,
   labels: [Text],
   screen: Int,
   outcome: Text,
 ) {
-  require covers_app(app, evidence, limit), is_allowed(evidence, app.start, 0), limit >= 0
+  require covers_app(app, evidence, limit),
+    is_allowed(evidence, limit, app.start, 0),
+    is_within(0, limit)
   claim if ends_by_delivering(app, labels, screen, outcome) {
     may_receive(evidence.summaries, screen, outcome)
   }
@@ -198,11 +215,13 @@ proof fn taps_deliver_what_is_listed(
   stack = after_taps(app, [app.start], earlier)
   top = stack.last() else return
   action = tap_action(app, top, label) else return
-  action_delivers_what_is_listed(app, evidence, stack, action, screen, outcome)
+  action_delivers_what_is_listed(app, evidence, limit, stack, action, screen, outcome)
 }
 
-proof fn every_delivery_is_listed(app: App, evidence: Evidence, limit: Int) {
-  require covers_app(app, evidence, limit), is_allowed(evidence, app.start, 0), limit >= 0
+proof fn every_delivery_is_listed(app: App, evidence: Evidence, limit: Int?) {
+  require covers_app(app, evidence, limit),
+    is_allowed(evidence, limit, app.start, 0),
+    is_within(0, limit)
   claim lists_every_delivery(app, evidence.summaries)
 
   prove every taps: Taps {
