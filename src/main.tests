@@ -854,3 +854,14 @@ test "a budget that's wrong, missing or given twice is refused" with scenarios {
       and stderr.lines()[0].contains("--budget")
   })
 }
+
+test "a name that only looks like a screen's is refused as a lookalike" with scenarios {
+  home = "screen Home 10 MB\n  tap Send -> push Pay\n"
+  with_tool(() => {
+    expect run_command("", input: "{home}screen Pay\u{200b} 2 MB\n")
+      == trouble(`line 2: "Pay" looks like "Pay<U+200B>" on line 3, but is spelled differently`)
+    input = "{home}screen Pay 2 MB\n  tap Done -> back to Home\u{200b} with paid\n"
+    expect run_command("", input: input)
+      == trouble(`line 4: "Home<U+200B>" looks like "Home" on line 1, but is spelled differently`)
+  })
+}
