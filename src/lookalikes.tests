@@ -2,6 +2,7 @@
 // hand, and owe nothing to the reader's idea of what can be seen.
 import random
 import ./description { Mistake, parse }
+import ./spellings { Sighting }
 
 // Each row is one word, with its accents typed in different ways.
 const words: List<List<Text>> = [
@@ -88,4 +89,48 @@ test "a word that can't be seen at all is refused" {
     "tap a -> back to First with %",
   )
   expect parse("screen First 1 MB\n{line.replace("%", word)}") fails Mistake { line: 2, .. }
+}
+
+// Each way that a line can name a screen.
+const references: List<Text> = [
+  "start %",
+  "home %",
+  "tap a -> push %",
+  "tap a -> replace %",
+  "tap a -> back to %",
+  "tap a -> back to % with done",
+  "on a -> push %",
+  "on a -> replace %",
+  "on a -> back to %",
+  "on a -> back to % with done",
+]
+
+test "a name that's spelled like no screen cites the first that it looks like, if there is one" {
+  reference = each(references)
+  for seed in 0..200 {
+    var rng = random.new(seed)
+    row = rng.below(words.size)
+    ways = List.filled_by(3, _ => disguise(edit rng, words[row][rng.below(words[row].size)]))
+    (named, first, second) = (ways[0], ways[1], ways[2])
+    if named == first or named == second { continue }
+
+    other = disguise(edit rng, words[(row + 1) % words.size][0])
+    naming = "screen {other} 1 MB\n{reference.replace("%", named)}\n"
+    (text, line, cited) = if rng.chance(0.5) {
+      ("{naming}screen {first} 1 MB\n", 2, 3)
+    } else {
+      ("screen {first} 1 MB\n{naming}", 3, 1)
+    }
+
+    expect parse("{text}screen {second} 1 MB") fails Mistake { line: refused, problem, .. }
+      and refused == line
+      and problem == :lookalike(named, Sighting { word: first, line: cited })
+    expect parse(naming) fails Mistake { line: 2, problem: :unknown_screen(_), .. }
+    expect parse("{naming}screen {named} 1 MB") succeeds
+  }
+}
+
+test "a name doesn't look like a result, a label or a `screen` line that has no name" {
+  text = "screen First 1 MB\ntap ok -> return ok\nstart {each("ok", "")}\u{200b}\nscreen"
+  expect parse(text) fails Mistake { line: 3, problem: :unknown_screen(_), .. }
 }
