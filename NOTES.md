@@ -61,6 +61,8 @@
 - Two screen names, two results anywhere in the app, or two labels on one screen are refused if they
   differ only in what can't be seen: control and zero-width characters, the kind of space, a space at
   either end, or how an accent was typed. So is a name, a label or a result with nothing to see.
+- A line that names a screen which doesn't exist, but looks like one that does, is refused as a lookalike
+  of the first such screen. Any `screen` line with a name counts, even a later one that has its own mistake.
 - A line ends at LF, CR LF or CR. A soft line break inside a comment (VT, FF, U+0085, U+2028 or
   U+2029) is refused, since in some editors the text after it looks like a statement.
 - Only the first mistake in a description is reported, but a byte that isn't UTF-8 goes before

@@ -39,8 +39,8 @@ pub fn Problem.message(self) -> Text {
     :outside_screen => "an action has to come after its screen"
     :repeated(what) => "\"{what}\" is given twice"
     :invisible(word) => "\"{spell_out(word)}\" has no character that can be seen"
-    :lookalike(word, earlier) => {
-      other = "\"{spell_out(earlier.word)}\" on line {earlier.line}"
+    :lookalike(word, first) => {
+      other = "\"{spell_out(first.word)}\" on line {first.line}"
       "\"{spell_out(word)}\" looks like {other}, but is spelled differently"
     }
     :no_screens => "there are no screens"
@@ -93,7 +93,7 @@ fn assemble(statements: [Statement]) -> App {
     invariant identical(draft.ids, ids) and has_read(draft, lines[..index])
 
     spec before = draft
-    draft.add(statement, index + 1) catch problem { fail Mistake { line: index + 1, problem } }
+    draft.add(statement, index + 1) catch problem { fail diagnose(statements, index, problem) }
     proof one_more_line(before, draft, lines, index)
   }
 
@@ -103,6 +103,26 @@ fn assemble(statements: [Statement]) -> App {
   app = App { screens: draft.screens, start: draft.start else home, home }
   proof all_lines_read(finished, lines, app)
   app
+}
+
+// A screen may only seem to be missing, so look for the mistake that hides it.
+fn diagnose(statements: [Statement], index: Int, problem: Problem) -> Mistake {
+  if problem is :unknown_screen(name) and screen_names(statements).find(name) is some(screen) {
+    return Mistake { line: index + 1, problem: :lookalike(name, screen) }
+  }
+
+  Mistake { line: index + 1, problem }
+}
+
+fn screen_names(statements: [Statement]) -> Spellings {
+  var names = Spellings()
+  for index, statement in statements {
+    if statement.keyword != "screen" { continue }
+    (name, _) = split_first_word(statement.rest)
+    if not name.is_empty() { _ = names.add(name, index + 1) }
+  }
+
+  names
 }
 
 // A lone CR has to end a line too, or a comment could swallow the statements after it.

@@ -15,6 +15,9 @@ pub fn Spellings.add(edit self, word: Str, line: Int) -> Sighting? {
   if first.word == word { none } else { first }
 }
 
+// The first word that looks like this one, however it's spelled.
+pub fn Spellings.find(self, word: Str) -> Sighting? { @first.get(appearance(word)) }
+
 pub fn is_invisible(word: Str) -> Bool { word.chars.all(c => c.is_space() or is_unseen(c)) }
 
 // What a person sees of a word: all spaces are alike, and none shows at either end.
