@@ -865,3 +865,14 @@ test "a name that only looks like a screen's is refused as a lookalike" with sce
       == trouble(`line 4: "Home<U+200B>" looks like "Home" on line 1, but is spelled differently`)
   })
 }
+
+test "a refusal shows the hidden characters on its line" with scenarios {
+  cost = "expected a cost such as 800 KB or 12.5 MB, in whole KB from 1 KB to 1000000 MB"
+  with_tool(() => {
+    expect run_command("", input: "screen Home 10 MB\n  screen भुगतान 14\u{a0}MB  # pasted\n")
+      == trouble("line 2: {cost}; the line reads \"screen भुगतान 14<U+00A0>MB\"")
+    unknown = `there is no screen named "Pay<U+200B>"`
+    expect run_command("", input: "\tstart\tPay\u{200b}\t\nscreen Home 10 MB")
+      == trouble("line 1: {unknown}; the line reads \"start\tPay<U+200B>\"")
+  })
+}
