@@ -26,6 +26,8 @@ pub type Problem =
   | no_screens
 
 pub fn Problem.message(self) -> Text {
+  claim not spellings.has_hidden(result)
+
   match self {
     :not_utf8 => "the description isn't UTF-8 text"
     :break_in_comment => "a comment has a soft line break, which doesn't end it"

@@ -34,6 +34,11 @@ fn is_unseen(c: Char) -> Bool {
   unicode.category(c) is :control or unicode.is_default_ignorable(c)
 }
 
+// Whether a reader could overlook the character, or take it for a plain space.
+fn is_hidden(c: Char) -> Bool { c is not ' ' | '\t' and (c.is_space() or is_unseen(c)) }
+
+pub fn has_hidden(text: Str) -> Bool { text.chars.any(c => is_hidden(c)) }
+
 // A word with all but plain ASCII given by number, as in "ok<U+00A0>".
 pub fn spell_out(word: Str) -> Text {
   var text = ""
