@@ -33,6 +33,7 @@
 13. It exits with 4 only if the listed taps really produce a stack heavier than that budget.
 14. If an analysis exits with 0, every screen that I described can be reached by some taps.
 15. If it says that a screen is never shown, no taps can show that screen.
+16. No refusal quotes a hidden character from my description except by its number.
 
 ## Other rules
 - A screen may return a named result, and the screen beneath may react to it.
@@ -63,6 +64,8 @@
   either end, or how an accent was typed. So is a name, a label or a result with nothing to see.
 - A line that names a screen which doesn't exist, but looks like one that does, is refused as a lookalike
   of the first such screen. Any `screen` line with a name counts, even a later one that has its own mistake.
+- A zero-width character is one that Unicode calls default-ignorable, such as a joiner, a soft hyphen or
+  an emoji's variation selector. An accent or a vowel sign isn't one.
 - A line ends at LF, CR LF or CR. A soft line break inside a comment (VT, FF, U+0085, U+2028 or
   U+2029) is refused, since in some editors the text after it looks like a statement.
 - Only the first mistake in a description is reported, but a byte that isn't UTF-8 goes before

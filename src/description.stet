@@ -8,7 +8,11 @@ import ./spellings { Sighting, Spellings, spell_out }
 
 part proofs/description
 
-pub data Mistake { line: Int, problem: Problem }
+pub data Mistake {
+  line: Int,
+  problem: Problem,
+  code: Text = "",  // the line without its comment, unless the whole description is at fault
+}
 
 pub type Problem =
   | not_utf8
@@ -25,9 +29,22 @@ pub type Problem =
   | lookalike(Text, Sighting)
   | no_screens
 
-pub fn Problem.message(self) -> Text {
+pub fn Mistake.message(self) -> Text {
   claim not spellings.has_hidden(result)
 
+  var text = @problem.describe()
+  is_spelled_out = @problem is :invisible(_) | :lookalike(_, _)
+  if spellings.has_hidden(@code) and not is_spelled_out {
+    text.add("; the line reads \"{@code.trim_chars(plain_blanks)}\"")
+  }
+
+  spellings.number_hidden(text)
+}
+
+// `trim` would also drop a form feed, which is hidden and has to be shown.
+const plain_blanks = ascii_set(" \t")
+
+fn Problem.describe(self) -> Text {
   match self {
     :not_utf8 => "the description isn't UTF-8 text"
     :break_in_comment => "a comment has a soft line break, which doesn't end it"
@@ -49,8 +66,9 @@ pub fn Problem.message(self) -> Text {
   }
 }
 
-// A line, split after its first word and at its comment. A blank one has an empty keyword.
-type Statement { keyword: Str, rest: Str, comment: Str }
+// A line, split at its comment, with its code split again after the first word. A blank one has an
+// empty keyword.
+type Statement { code: Str, keyword: Str, rest: Str, comment: Str }
 
 // What has been read so far. `ids` is complete from the start, since an action may name a screen
 // that comes later.
@@ -110,10 +128,14 @@ fn assemble(statements: [Statement]) -> App {
 // A screen may only seem to be missing, so look for the mistake that hides it.
 fn diagnose(statements: [Statement], index: Int, problem: Problem) -> Mistake {
   if problem is :unknown_screen(name) and screen_names(statements).find(name) is some(screen) {
-    return Mistake { line: index + 1, problem: :lookalike(name, screen) }
+    return blame(statements, index, :lookalike(name, screen))
   }
 
-  Mistake { line: index + 1, problem }
+  blame(statements, index, problem)
+}
+
+fn blame(statements: [Statement], index: Int, problem: Problem) -> Mistake {
+  Mistake { line: index + 1, problem, code: statements[index].code }
 }
 
 fn screen_names(statements: [Statement]) -> Spellings {
@@ -139,7 +161,7 @@ fn split_statement(line: Str) -> Statement {
 
   (code, comment) = line.cut('#')
   (keyword, rest) = split_first_word(code)
-  Statement { keyword, rest, comment: comment else "" }
+  Statement { code, keyword, rest, comment: comment else "" }
 }
 
 fn split_first_word(text: Str) -> (Str, Str) {

@@ -51,7 +51,7 @@ test "tabs, other line ends and a byte-order mark change nothing" {
 }
 
 fn mistake(text: Str) -> Text {
-  _ = parse(text) catch e { return "{e.line}: {e.problem.message()}" }
+  _ = parse(text) catch e { return "{e.line}: {e.message()}" }
   "accepted"
 }
 
@@ -63,6 +63,7 @@ test "a mistake in a screen is refused with its line" {
   expect parse(each("screen A", "screen A 0 MB", "screen A B 1 MB")) fails Mistake {
     line: 1,
     problem: :bad_cost,
+    ..,
   }
 
   expect mistake("screen A 1 MB\nscreen A 2 MB") == `2: "screen A" is given twice`
@@ -76,16 +77,18 @@ test "a mistake in an action is refused with its line" {
   expect parse(each("tap x -> home\n{a}", "on x -> home\n{a}")) fails Mistake {
     line: 1,
     problem: :outside_screen,
+    ..,
   }
 
   expect parse(a + each("tap x", "tap -> home", "on -> home")) fails Mistake {
     line: 2,
     problem: :bad_trigger,
+    ..,
   }
 
   expect parse(
     a + "tap x -> " + each("", "push", "push A A", "pop", "home A", "return a b")
-  ) fails Mistake { line: 2, problem: :bad_action }
+  ) fails Mistake { line: 2, problem: :bad_action, .. }
   expect mistake("{a}tap x -> replace a") == `2: there is no screen named "a"`
   expect mistake("{a}on a b -> home") == `2: expected a name of one word, but found "a b"`
   expect mistake("{a}tap x -> home\ntap x -> return") == `3: "tap x" is given twice`
@@ -103,7 +106,7 @@ test "an unknown screen or any other form of `back` is refused with its line" {
   expect mistake("{line} to B{each("", " with ok")}") == `2: there is no screen named "B"`
   rest =
     each("", "A", "to", "To A", "with ok", "to A ok", "to A with", "to A and ok", "to A with o k")
-  expect parse("{line} {rest}") fails Mistake { line: 2, problem: :bad_action }
+  expect parse("{line} {rest}") fails Mistake { line: 2, problem: :bad_action, .. }
 }
 
 test "a byte that isn't UTF-8 is refused with its line, even in a comment" {
@@ -111,7 +114,7 @@ test "a byte that isn't UTF-8 is refused with its line, even in a comment" {
   before = each("", "tap Re", "# Re")
   latin1_c_cedilla: [u8] = [0xe7]
   bytes = concat(["screen Reçu 1 MB{end}{end}{before}", latin1_c_cedilla, "u -> home{end}"])
-  expect decode(bytes) fails Mistake { line: 3, problem: :not_utf8 }
+  expect decode(bytes) fails Mistake { line: 3, problem: :not_utf8, .. }
 }
 
 test "a comment can't hide a statement behind a soft line break" {
@@ -237,7 +240,7 @@ test "any statement that's given twice is refused, and doesn't replace the first
     for at, repeated in lines {
       var doubled = copy lines
       doubled.insert(at + 1, repeated)
-      expect parse(doubled.join("\n")) fails Mistake { line, problem: :repeated(_) }
+      expect parse(doubled.join("\n")) fails Mistake { line, problem: :repeated(_), .. }
         and line == at + 2
     }
   }

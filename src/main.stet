@@ -97,7 +97,7 @@ fn main() -> u8 {
   options = cli.read<Options>("screenstack", reject_repeats: true) catch e { return cli.report(e) }
   bytes = io.reader_or_stdin(options.file?.path()).read_all() catch e { return complain("{e}") }
   app = description.parse(description.decode(bytes)) catch mistake {
-    return complain("line {mistake.line}: {mistake.problem.message()}")
+    return complain("line {mistake.line}: {mistake.message()}")
   }
 
   analysis = analyze(app, options.budget)

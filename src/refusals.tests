@@ -16,7 +16,7 @@ fn by_number(take text: Text) -> Text {
 }
 
 fn refusal(text: Str) -> Text? {
-  _ = parse(text) catch e { return e.problem.message() }
+  _ = parse(text) catch e { return e.message() }
   none
 }
 
@@ -50,7 +50,7 @@ fn check_planted(seed: Int) -> Bool {
 
   lines[at] = chars.map(c => "{c}").join("")
   _ = parse("\u{feff}" + lines.join(["\n", "\r\n", "\r"][rng.below(3)])) catch e {
-    message = e.problem.message()
+    message = e.message()
     expect message == by_number(message)
     code = lines[e.line - 1].cut('#').0.trim_chars(ascii_set(" \t"))
     shows_line = code != by_number(code) and e.problem is not :lookalike(_, _) | :invisible(_)

@@ -39,12 +39,32 @@ fn is_hidden(c: Char) -> Bool { c is not ' ' | '\t' and (c.is_space() or is_unse
 
 pub fn has_hidden(text: Str) -> Bool { text.chars.any(c => is_hidden(c)) }
 
+// The text with just its hidden characters given by number.
+pub fn number_hidden(text: Str) -> Text {
+  claim not has_hidden(result)
+
+  var shown = ""
+  for c in text.chars {
+    invariant not has_hidden(shown)
+
+    if is_hidden(c) { shown.add(number_of(c)) } else { shown.push_char(c) }
+  }
+
+  shown
+}
+
 // A word with all but plain ASCII given by number, as in "ok<U+00A0>".
 pub fn spell_out(word: Str) -> Text {
   var text = ""
   for c in word.chars {
-    if c is ' '..='~' { text.push_char(c) } else { text.add("<U+{Int(c).hex(4).upper_ascii()}>") }
+    if c is ' '..='~' { text.push_char(c) } else { text.add(number_of(c)) }
   }
 
   text
+}
+
+fn number_of(c: Char) -> Text {
+  claim not has_hidden(result)
+
+  "<U+{Int(c).hex(4).upper_ascii()}>"
 }
