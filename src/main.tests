@@ -876,3 +876,14 @@ test "a refusal shows the hidden characters on its line" with scenarios {
       == trouble("line 1: {unknown}; the line reads \"start\tPay<U+200B>\"")
   })
 }
+
+test "a misspelled `screen` line is blamed, and not the line that names its screen" with scenarios {
+  home = "screen Home 10 MB\n  tap Send -> push Pay\n"
+  found = "line 3: expected screen, tap, on, start or home, but found"
+  with_tool(() => {
+    expect run_command("", input: "{home}Screen Pay 2 MB\n  tpa Done -> return\n")
+      == trouble("{found} \"Screen\"")
+    expect run_command("", input: "\u{feff}{home}\u{feff}screen Pay 2 MB\n")
+      == trouble("{found} \"<U+FEFF>screen\"; the line reads \"<U+FEFF>screen Pay 2 MB\"")
+  })
+}
