@@ -192,12 +192,12 @@ test "an app reads back as it was written, however it's laid out" {
 
 test "the same holds for any seed" (seed: u32) { check_reads_back(seed) }
 
+const unknown_statements: List<Text> = [
+  "Screen New 1 MB", "tapx -> home", "-> home", "// a comment",
+]
+
 // Lines that are wrong wherever they stand.
-const wrong_lines: List<Text> = [
-  "Screen New 1 MB",
-  "tapx -> home",
-  "-> home",
-  "// a comment",
+const wrong_lines: List<Text> = unknown_statements + [
   "screen New",
   "screen New 0 KB",
   "screen New 1 MB extra",
@@ -220,17 +220,50 @@ const wrong_lines: List<Text> = [
   "home Pay Pay",
 ]
 
-test "a wrong line is refused wherever it stands, and a later one isn't reported instead" {
+test "a wrong line is refused wherever it stands, unless a later one may hide its screen" {
   wrong = each(wrong_lines)
   for seed in 0..40 {
     var rng = random.new(seed)
     var lines = writer.decorate(edit rng, writer.statements(edit rng, writer.awkward_app(edit rng)))
     at = [0, rng.between(0, lines.size), lines.size][seed % 3]
     lines.insert(at, wrong)
-    if rng.chance(0.5) { lines.push(wrong_lines[rng.below(wrong_lines.size)]) }
+    var blamed = at + 1
+    if rng.chance(0.5) {
+      later = wrong_lines[rng.below(wrong_lines.size)]
+      lines.push(later)
+      if wrong.ends_with("Missing") and unknown_statements.has(later) { blamed = lines.size }
+    }
+
     expect parse(lines.join(line_ends[rng.below(line_ends.size)])) fails Mistake { line, .. }
-      and line == at + 1
+      and line == blamed
   }
+}
+
+test "of lines whose keywords are damaged, the first is blamed, and never one that's fine" {
+  damage = each("x", "\u{feff}", "\u{a0}", "- ")
+  for seed in 0..30 {
+    var rng = random.new(seed)
+    lines = writer.statements(edit rng, writer.awkward_app(edit rng))
+    for at in 0..lines.size {
+      var damaged = copy lines
+      for index in [at, rng.between(at, lines.size - 1)] { damaged[index] = damage + lines[index] }
+      expect parse("# An app.\n" + damaged.join("\n")) fails Mistake {
+        line,
+        problem: :unknown_statement(_),
+        ..,
+      } and line == at + 2
+    }
+  }
+}
+
+test "a line that's blamed in place of a missing screen gets the message that it has alone" {
+  later = each("Screen B 1 MB", "screen\u{a0}B 1 MB", "\u{feff}# a comment", "x # a\u{2028}b")
+  expect mistake("start B\nscreen A 0 MB\n\n# fine\n{later}\ny") == mistake("\n\n\n\n{later}")
+}
+
+test "a lookalike is still blamed, whatever a later line begins with" {
+  expect mistake("start A\u{200b}\noops\nscreen A 1 MB")
+    == `1: "A<U+200B>" looks like "A" on line 3, but is spelled differently`
 }
 
 test "any statement that's given twice is refused, and doesn't replace the first" {
