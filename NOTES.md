@@ -69,7 +69,8 @@
 - A line ends at LF, CR LF or CR. A soft line break inside a comment (VT, FF, U+0085, U+2028 or
   U+2029) is refused, since in some editors the text after it looks like a statement.
 - Only the first mistake in a description is reported, but a byte that isn't UTF-8 goes before
-  any other.
+  any other. And if the first is a screen that doesn't exist and looks like none that does, the next line
+  that begins with an unknown word is reported instead, if there is one.
 - A result that the revealed screen has no `on` for is dropped. No `on` reacts to a plain `return` or
   `back to`.
 - Going home always leaves a fresh home screen, even if there was none on the stack.

@@ -127,8 +127,16 @@ fn assemble(statements: [Statement]) -> App {
 
 // A screen may only seem to be missing, so look for the mistake that hides it.
 fn diagnose(statements: [Statement], index: Int, problem: Problem) -> Mistake {
-  if problem is :unknown_screen(name) and screen_names(statements).find(name) is some(screen) {
+  :unknown_screen(name) = problem else return blame(statements, index, problem)
+  if screen_names(statements).find(name) is some(screen) {
     return blame(statements, index, :lookalike(name, screen))
+  }
+
+  for later in index + 1..statements.size {
+    statement = statements[later]
+    if statement.keyword is "" | "screen" | "tap" | "on" | "start" | "home" { continue }
+    if statement.has_break_in_comment() { return blame(statements, later, :break_in_comment) }
+    return blame(statements, later, :unknown_statement(statement.keyword))
   }
 
   blame(statements, index, problem)
@@ -155,6 +163,10 @@ fn unify_line_ends(text: Str) -> Text { text.replace("\r\n", "\n").replace("\r",
 // Some editors show these as line ends and others don't, so the text after one in a comment may or
 // may not be meant as a statement.
 fn is_soft_break(c: Char) -> Bool { c is '\u{b}' | '\u{c}' | '\u{85}' | '\u{2028}' | '\u{2029}' }
+
+fn Statement.has_break_in_comment(self) -> Bool {
+  @comment.trim_end().chars.any(c => is_soft_break(c))
+}
 
 fn split_statement(line: Str) -> Statement {
   claim result.keyword == format.line_of(line).keyword and result.rest == format.line_of(line).rest
@@ -192,7 +204,7 @@ fn Draft.add(edit self, statement: Statement, line: Int) {
   claim if succeeds { takes_in(old self, self, as_line(statement)) }
   claim identical(@ids, old @ids)
 
-  if statement.comment.trim_end().chars.any(c => is_soft_break(c)) { fail Problem.break_in_comment }
+  if statement.has_break_in_comment() { fail Problem.break_in_comment }
   match statement.keyword {
     "" => {}
     "screen" => @add_screen(statement.rest, line)

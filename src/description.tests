@@ -231,7 +231,14 @@ test "a wrong line is refused wherever it stands, unless a later one may hide it
     if rng.chance(0.5) {
       later = wrong_lines[rng.below(wrong_lines.size)]
       lines.push(later)
-      if wrong.ends_with("Missing") and unknown_statements.has(later) { blamed = lines.size }
+
+      // A second `start` or `home` is refused for that, whatever it names.
+      keyword = wrong.words().first() else panic("a wrong line isn't blank")
+      is_repeat =
+        keyword is "start" | "home" and lines[..at].any(line => line.words().first() == keyword)
+      if wrong.ends_with("Missing") and not is_repeat and unknown_statements.has(later) {
+        blamed = lines.size
+      }
     }
 
     expect parse(lines.join(line_ends[rng.below(line_ends.size)])) fails Mistake { line, .. }
