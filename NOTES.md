@@ -1,10 +1,10 @@
 # Notes
 
 ## Open questions about the spec
-- Should an unsure app pass if its peak fits the budget? The ticket for `--budget` says that a peak which
-  fits exits with 0, and doesn't mention "Unsure". That would break rules 8, 9 and 11, since the app may
-  miss, or a misspelled result may hide a heavier stack or a loop. So it keeps its "Unsure" report and exit
-  code 3, and giving a budget never makes a failing build pass.
+- Should a `screen` line be blamed if a hidden space joins its name to its cost? With `push Pay` on line 2
+  and `screen Pay<U+00A0>2 MB` on line 3, the refusal is still `line 2: there is no screen named "Pay"`,
+  which seems false. Line 3 begins with a keyword, and its name, "Pay 2", doesn't look like "Pay", so
+  neither rule for a missing screen covers it.
 
 ## Rules that must always hold
 1. If I make the listed taps, I get the reported stack, and its screens' costs add up to the peak.

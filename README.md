@@ -10,9 +10,9 @@ depending on its taps and results (see [Time and memory](#time-and-memory)).
 
 With no file, or with `-`, it reads standard input. It exits with 0 if the stack is bounded, with 1
 if it isn't, with 2 for a mistake in the description or an option or trouble with a file, with 3 if it's
-[unsure](#when-its-unsure) because a result never arrives or going back can miss its screen, and with 4
-if the peak is over a [budget](#holding-the-peak-to-a-budget). Any other code means that it crashed or ran
-out of memory.
+[unsure](#when-its-unsure) because a result never arrives, going back can miss its screen or a screen is
+never shown, and with 4 if the peak is over a [budget](#holding-the-peak-to-a-budget). Any other code means
+that it crashed or ran out of memory.
 
 ## Describing an app
 This is examples/pay-again.nav:
@@ -68,6 +68,25 @@ For Android's popUpTo, go back with a result, and let that screen's `on` do the 
 
 Where a screen pops up to itself, write just the `push`, the `replace` or the `return`.
 
+### When a description is refused
+A refusal gives the first mistake and its line. If that line names a screen that doesn't exist:
+- A name that looks like a screen's is refused as a lookalike of the first such screen, as in
+  `line 2: "Pay" looks like "Pay<U+200B>" on line 3, but is spelled differently`.
+- Otherwise, if a later line begins with a word that isn't a keyword, such as `Screen`, the first such line
+  is refused instead.
+
+A character is *hidden* if it's a control or zero-width character or any kind of space, except a plain
+space, a tab, or a byte-order mark that begins the input. A refusal gives these by number, and ends by
+showing its line if there's one before the comment:
+
+    ...from 1 KB to 1000000 MB; the line reads "screen Home 14<U+00A0>MB"
+
+The messages for lookalikes and for words with nothing to see don't show the line, and give all but plain
+ASCII by number.
+
+Words that differ only by zero-width characters are lookalikes even where they're drawn differently, as
+some flags are. Reword one of them.
+
 ## The report
 `tmp/main examples/pay-again.nav` prints:
 
@@ -118,8 +137,14 @@ is refused with exit code 2. A budget changes only the report's first line and t
 | Its peak is more, even by 1 KB, whether or not it would be unsure | "Over budget" | 4 |
 | It has a growing loop | "Unbounded", as with no budget | 1 |
 
+A phone may briefly hold both screens of a `replace`. The peak doesn't count that, so a budget should leave
+room.
+
 ## When it's unsure
-A peak that's over budget exits with 4 in spite of either doubt below, and the report still lists them.
+A peak that's over budget exits with 4 in spite of any doubt below, and the report still lists them.
+
+A forgotten `tap` or `on` can go unnoticed if every screen is still shown. A result that no `on` waits for
+causes no doubt.
 
 ### A result never arrives
 A misspelled result can make the peak too low or hide a loop. So if the stack is bounded, but a screen
@@ -139,8 +164,7 @@ To clear it, deal with each "never receives" line in one of these ways, and run 
   revealed screen gets a result.
 - Remove the `on`, or comment it out, if the app really never gets that result.
 
-A screen that's never shown, an `on` on such a screen, and a result that no `on` waits for cause no
-doubt. A growing loop exits with 1 whatever else is misspelled.
+A growing loop exits with 1 whatever else is misspelled.
 
 ### Going back can miss
 A real app leaks when the screen that it pops to isn't there. So if the stack is bounded, but any taps
@@ -165,6 +189,25 @@ To clear it, deal with each "can miss" line in one of these ways, and run it aga
 - Keep the named screen on the stack, by a `push` where it now does a `replace`.
 - If the app really acts differently on each way in, describe a screen for each, such as ChatDetail and
   HistoryDetail, and give the `back to` only to the one that has Chat beneath.
+
+### A screen is never shown
+One lost line can cut off screens, which then aren't counted. So if the stack is bounded, but no taps can
+show some screen, the exit code is 3 too. Without `on paid -> push Receipt`, examples/payments.nav gives:
+
+    Unsure: the stack holds at most 32 MB as written, but a screen is never shown.
+    ...
+    Not counted:
+      Receipt is never shown
+      Share is never shown
+
+That's the first line only if neither doubt above applies. An unbounded app still exits with 1.
+
+To clear it, deal with each "is never shown" line in one of these ways, and run it again:
+- Add the `tap` or the `on` that opens the screen. That may bring back the screens that it leads to as well.
+- Correct the line that should lead there, such as `return home` written for `home`, or a wrong `start` or
+  `home` line.
+- If only a link or a notification opens it, give that a `tap` on each screen where it can happen.
+- Remove the screen with its `tap` and `on` lines, or comment them out, if the app really never shows it.
 
 ## Time and memory
 Both grow with the number of actions times the number of ways out of a flow: the results that it can
@@ -207,6 +250,9 @@ A budget's amount is read and limited just as a cost in MB is.
 Stet's library is trusted to split lines and words, and to read an amount's digits. It's only tested that
 1 MB is 1,000 KB, and that a fraction of a KB is refused rather than rounded.
 
+**Refusing.** The message for a mistake in a description has no hidden character. Which characters count
+as hidden, that their numbers are right, and that this is the message which gets printed are only tested.
+
 **The answer.** The searches aren't proved. Instead their answer is **checked on every run**, and the
 program crashes with no report if a check fails. The checks are proved to guarantee these rules:
 - The peak's taps can all be made from launch, and they produce the peak's stack, whose screens'
@@ -214,11 +260,13 @@ program crashes with no report if a check fails. The checks are proved to guaran
 - No taps, however many, make a heavier stack.
 - If the app is called bounded or within budget, no taps cause a miss. However the results on `return`,
   `back to` and `on` lines are respelled, there's still no miss and no heavier stack.
+- If the app is called bounded or within budget, every screen can be shown by some taps.
+- Whatever the verdict, a screen is marked as never shown just when no taps can show it.
 - A peak is called over budget just when it's more than the budget. If it's called within budget, no taps
   make a stack heavier than the budget.
 - If a miss is given, its taps can all be made from launch, and the last one causes that miss.
-- If the answer is unsure, it gives a miss, or some screen that taps can reach has an `on` that no taps
-  can fire.
+- If the answer is unsure, the doubt that it names is real: it gives a miss, or some screen that taps can
+  reach has an `on` that no taps can fire, or no taps can show some screen.
 - If a loop is given, it can be reached from launch and repeated any number of times. Each repetition
   leaves the same screens behind, and makes the stack heavier by the same amount.
 
@@ -230,9 +278,9 @@ with one of these codes only if the report was written, and:
 
 | Exit code | Only if |
 |-|-|
-| 0 | the stack is bounded, never exceeds the budget if there is one, and nothing can miss, however the results are respelled |
+| 0 | every screen can be shown, and the stack is bounded, never exceeds the budget if there is one, and nothing can miss, however the results are respelled |
 | 1 | a loop grows the stack forever |
-| 3 | the stack is bounded as written, but going back can miss, or a screen that can be shown has an `on` that never fires |
+| 3 | the stack is bounded as written, but going back can miss, a screen that can be shown has an `on` that never fires, or a screen can't be shown |
 | 4 | the peak's taps make a stack heavier than the budget |
 
 Reading the command line is only tested: that it finds `--budget`, and opens the file that you named.
@@ -247,11 +295,12 @@ to nine screens.
 - The report's text. Tests make its printed taps on the phone, and compare the headline, the heaviest
   stack, the screens left beneath a loop and the miss with what they get.
 - That the flows' ways out and "Not counted", with its "can miss" lines, list just what the phone finds,
-  and that a bounded app's report begins "Unsure" just when it has a miss or a "never receives" line and
-  isn't over budget.
+  and that a bounded app's report begins "Unsure" just when it has a miss, a "never receives" line or an
+  "is never shown" line, and isn't over budget.
 - That a budget changes just the first line, and that its words and amounts agree with the heaviest stack
   that the phone finds, for budgets at that weight and 1 KB to each side.
 - That a valid description is accepted, and that a refusal names the right line and problem. Generated
   apps are written out in varied layouts and read back, with and without planted mistakes.
 - That a table prints a name just as the taps do, with its columns in line.
 - That two words which differ only in characters that can't be seen are refused.
+- That a refusal shows its line just when it should, with hidden characters planted anywhere on a line.

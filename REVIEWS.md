@@ -1,5 +1,8 @@
 # Reviews
 
+The owner has since settled all the questions in the two reviews of 2027-01-07. A screen that's never shown
+now causes doubt, and refusals show hidden characters. The rest stay as the program had them.
+
 ## 2027-01-07, of afd1bd2 (after `--budget`)
 **No bug was found.**
 
