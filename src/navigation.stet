@@ -186,13 +186,6 @@ pub proof fn a_miss_changes_nothing(
   }
 }
 
-pub proof fn start_is_shown(app: App) {
-  claim can_be_shown(app, app.start)
-
-  spec no_taps = Taps { labels: [] }
-  prove after_taps(app, [app.start], no_taps.labels).last() == app.start
-}
-
 pub proof fn taps_in_turn(app: App, stack: [Int], first: [Text], second: [Text]) {
   claim after_taps(app, stack, first + second)
     == after_taps(app, after_taps(app, stack, first), second)

@@ -151,10 +151,8 @@ pub proof fn move_shows_its_target(app: App, moves: [Move], id: MoveId, target: 
     }
   } by {
     spec stack = after_taps(app, [app.start], taps.labels)
-    spec longer = Taps { labels: taps.labels + move_taps(moves, id) }
     move_works(app, moves, id, stack[..stack.size - 1])
     taps_in_turn(app, [app.start], taps.labels, move_taps(moves, id))
-    prove after_taps(app, [app.start], longer.labels).last() == target
   }
 }
 

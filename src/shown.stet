@@ -48,13 +48,10 @@ fn follow_moves(app: App, summaries: Summaries) -> List<Bool> {
 
   var is_shown = List.filled(app.screens.size, false), pending: List<ScreenId> = [app.start]
   is_shown[app.start] = true
-  proof navigation.start_is_shown(app)
   while pending.pop() is some(screen) {
     invariant is_shown.size == app.screens.size and can_show_marked(app, is_shown)
 
     for _, id in summaries.by_screen[screen].onward {
-      invariant is_shown.size == app.screens.size and can_show_marked(app, is_shown)
-
       move = summaries.moves[id]
       target = app.target(move.action) else panic("an onward move opens a screen")
       if is_shown[target] { continue }
