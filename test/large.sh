@@ -112,3 +112,17 @@ awk 'BEGIN {
     print "tap go -> push S" i "\nscreen S" i " 1 MB\ntap leave -> back to S" i - 1
 }' | check 3 "Unsure: the stack holds at most 100000 MB $misses"
 [ "$(grep '^  .* can miss ' report.txt)" = '  S0 can miss S0' ]
+
+# Usage: refuse LINE MESSAGE, for an app whose first line names Pay, and whose last comes 100,000
+# screens later.
+refuse() {
+  code=0
+  { echo 'start Pay'; nested Big; printf "$1\n"; } | "$PROGRAM" 2> error.txt || code=$?
+  if [ "$code" != 2 ] || [ "$(cat error.txt)" != "screenstack: $2" ]; then
+    echo "expected 2 and $2, but got $code and $(cat error.txt)" >&2
+    exit 1
+  fi
+}
+refuse 'screen Pay\342\200\213 2 MB' \
+  'line 1: "Pay" looks like "Pay<U+200B>" on line 300005, but is spelled differently'
+refuse 'Screen Pay 2 MB' 'line 300005: expected screen, tap, on, start or home, but found "Screen"'
