@@ -87,6 +87,9 @@ ASCII by number.
 Words that differ only by zero-width characters are lookalikes even where they're drawn differently, as
 some flags are. Reword one of them.
 
+If a hidden space joins a screen's name to its cost, as in `screen Pay<U+00A0>2 MB`, an earlier line that
+names Pay is still told that there's no such screen. Retype the space on the `screen` line.
+
 ## The report
 `tmp/main examples/pay-again.nav` prints:
 
@@ -112,7 +115,8 @@ some flags are. Reword one of them.
 With `tap Pay again -> replace Amount` it's bounded, and the report gives the heaviest stack instead.
 Screens that are never shown, results that never arrive and names that can be missed are listed under
 "Not counted". A flow also has a line such as `Scanner goes back to Home with paid` for each `back to`
-that it can make with no such screen beneath inside the flow.
+that it can make with no such screen beneath inside the flow. A flow that can neither return nor go back
+"never returns". That's no fault: it's said of most screens when plain Back buttons are left out.
 
 Nested flows can need more taps than could ever be printed. So a stretch of over 20 taps that's needed
 more than once is listed once, as "Part 1", and a step then says "do part 1".
