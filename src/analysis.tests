@@ -2,7 +2,8 @@ import random
 import ./app { Action }
 import ./description
 import ./labels { labels }
-import ./phone { Event, Phone, Shape, ample_depth, events_from, explore, sample_app }
+import ./phone { Event, Phone, ample_depth, events_from, explore }
+import ./samples { Shape, sample_app }
 
 // The peak as "kilobytes: stack, by taps".
 fn peak_of(text: Str) -> Text {

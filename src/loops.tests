@@ -1,6 +1,7 @@
 import ./description
 import ./labels { labels }
-import ./phone { Phone, Shape, ample_depth, events_from, explore, sample_app }
+import ./phone { Phone, ample_depth, events_from, explore }
+import ./samples { Shape, sample_app }
 
 // The loop as "lead-in (repeated) +growth".
 fn loop_in(text: Str) -> Text? {

@@ -1,7 +1,8 @@
 import ./analysis { analyze }
 import ./description
 import ./labels { labels }
-import ./phone { Phone, Shape, ample_depth, events_from, explore, sample_app }
+import ./phone { Phone, ample_depth, events_from, explore }
+import ./samples { Shape, sample_app }
 
 // The reported miss as "screen misses name, by taps".
 fn miss_in(text: Str) -> Text? {

@@ -1,9 +1,7 @@
 // These tests read a report as a developer would, and make its taps on the model phone.
 import ./description
-import ./phone {
-  Event, Phone, Shape, ample_depth, events_from, explore, going_back, large_app, sample_app,
-  ways_back,
-}
+import ./phone { Event, Phone, ample_depth, events_from, explore, ways_back }
+import ./samples { Shape, going_back, large_app, sample_app }
 
 fn report_on(app: App) -> Text { write(app, analysis.analyze(app)) }
 

@@ -1,6 +1,7 @@
 import ./description
 import ./labels { labels }
-import ./phone { Phone, Shape, ample_depth, explore, sample_app, ways_back }
+import ./phone { Phone, ample_depth, explore, ways_back }
+import ./samples { Shape, sample_app }
 
 // The results that the first screen's flow can return, each with its taps.
 fn ways_to_return(text: Str) -> List<Text> {
