@@ -2,8 +2,10 @@ import random
 import ./app { Action }
 import ./description
 import ./labels { labels }
-import ./phone { Event, Phone, ample_depth, events_from, explore }
-import ./samples { Shape, sample_app }
+import ./phone { Phone, events_from, explore }
+import ./samples {
+  Shape, sample_app, without_misses, without_unfired_handlers, without_unshown_screens,
+}
 
 // The peak as "kilobytes: stack, by taps".
 fn peak_of(text: Str) -> Text {
@@ -15,7 +17,8 @@ fn peak_of(text: Str) -> Text {
 }
 
 test "the first screen may be the peak" {
-  expect peak_of("screen A 5 KB\ntap quit -> return\nscreen Unused 9 KB") == "5: A, by "
+  unused = each("", "screen Unused 9 KB")
+  expect peak_of("screen A 5 KB\ntap quit -> return\n{unused}") == "5: A, by "
 }
 
 test "the heaviest stack needn't be the deepest" {
@@ -208,21 +211,6 @@ test "with no miss or unfired `on`, a phone finds no heavier stack or miss in an
   for seed in 0..5000 { check_respellings(sample_app(shape, seed), seed) }
 }
 
-// The same app, without each `back to` that a phone can make miss.
-fn without_misses(take app: App) -> App {
-  events = events_from(app, explore(app, app.start, ample_depth))
-  for id, edit screen in app.screens {
-    screen.taps.retain((_, action) => not can_miss(events, id, action))
-    screen.handlers.retain((_, action) => not can_miss(events, id, action))
-  }
-
-  app
-}
-
-fn can_miss(events: Map<Event, Int>, screen: Int, action: Action) -> Bool {
-  action is :back_to(name, result) and events.has(:missed(screen, name, result))
-}
-
 test "once each miss and unfired `on` is removed, only a screen that's never shown is a doubt" {
   shape = each(Shape.all)
   var unsure_count = 0
@@ -230,17 +218,12 @@ test "once each miss and unfired `on` is removed, only a screen that's never sho
     var app = without_misses(sample_app(shape, seed))
     :unsure(before, :miss | :unfired_handler) = analyze(app).verdict else continue
     unsure_count += 1
-    explored = explore(app, app.start, ample_depth)
-    events = events_from(app, explored)
-    for id, edit screen in app.screens {
-      screen.handlers.retain((result, _) => events.has(:received(id, result)))
-    }
-
-    verdict = analyze(app).verdict
-    if Set.of(explored.filter_map((phone, _) => phone.stack.last())).size == app.screens.size {
-      expect verdict is :bounded(after) and after.kilobytes == before.kilobytes
-    } else {
-      expect verdict is :unsure(after, :unshown_screen) and after.kilobytes == before.kilobytes
+    app = without_unfired_handlers(app)
+    trimmed = without_unshown_screens(app)
+    expect analyze(trimmed).verdict is :bounded(after) and after.kilobytes == before.kilobytes
+    if trimmed.screens.size < app.screens.size {
+      expect analyze(app).verdict is :unsure(peak, :unshown_screen)
+        and peak.kilobytes == before.kilobytes
     }
 
     check_respellings(app, seed)

@@ -300,6 +300,10 @@ test "a peak may need no taps, and a name can't send escapes to the terminal" wi
   with_tool(() => {
     expect run_command("", input: "screen A\u{1b}c 1 MB\nscreen B\u{1b}c 1 MB")
       == CommandResult { exit_code: 3, stdout }
+
+    (_, some(peak)) = stdout.cut_text("\nNot counted:").0.cut('\n') else panic("it has a headline")
+    expect run_command("", input: "screen A\u{1b}c 1 MB")
+      == CommandResult { stdout: "Bounded: the stack holds at most 1 MB.\n{peak}" }
   })
 }
 

@@ -66,7 +66,7 @@ fn check_against_phone(app: App) -> Bool {
   }
 
   taps = labels(analysis.survey.summaries.moves, miss.steps)
-  expect taps.size == distances.min() and analysis.verdict is not :bounded(_)
+  expect taps.size == distances.min() and analysis.verdict is :unsure(_, :miss) | :unbounded(_)
   var phone = Phone { stack: [app.start] }
   phone.tap_all(app, taps[..taps.size - 1])
   expect phone.tap(app, taps[taps.size - 1]).last() is some(:missed(screen, name, _))

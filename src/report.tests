@@ -1,7 +1,8 @@
 // These tests read a report as a developer would, and make its taps on the model phone.
+import ./app { Screen }
 import ./description
 import ./phone { Event, Phone, ample_depth, events_from, explore, ways_back }
-import ./samples { Shape, going_back, large_app, sample_app }
+import ./samples { Shape, going_back, large_app, sample_app, without_doubts }
 
 fn report_on(app: App) -> Text { write(app, analysis.analyze(app)) }
 
@@ -140,6 +141,20 @@ test "a budget changes just the first line, which agrees with the stacks that a 
   for seed in 0..1000 { check_budgets(sample_app(shape, seed)) }
 }
 
+// Hardly any sample app passes as it's generated, so the tests above seldom see these first lines.
+test "an app that leaves no doubt is called bounded or within budget, with the right numbers" {
+  shape = each(Shape.all)
+  var passing_count = 0
+  for seed in 0..1000 {
+    app = without_doubts(sample_app(shape, seed))
+    check_report(app)
+    check_budgets(app)
+    if report_on(app).starts_with("Bounded") { passing_count += 1 }
+  }
+
+  expect passing_count > 500
+}
+
 test "a loop lists every screen that it leaves behind, and none that it replaces" {
   app = description.parse("""
     screen Home 1 MB
@@ -208,10 +223,12 @@ test "a name is printed in a table just as it is in the taps, and the columns st
   }
 }
 
-// Each level has to finish the next one twice before it returns. Home then pushes `prize`.
+// Each level has to finish the next one twice before it returns. Home then pushes `prize`, which
+// is the heavy screen Big, the endless screen Feed, or Home itself. Every screen can be shown.
 fn doubling_app(levels: Int, prize: Str) -> App {
-  var text = "screen Home 1 MB\ntap go -> push A0\non done -> push {prize}\nscreen Big 900 MB\n"
-  text.add("screen Feed 2 MB\ntap more -> push Feed\n")
+  var text = "screen Home 1 MB\ntap go -> push A0\non done -> push {prize}\n"
+  if prize == "Big" { text.add("screen Big 900 MB\n") }
+  if prize == "Feed" { text.add("screen Feed 2 MB\ntap more -> push Feed\n") }
   for level in 0..levels {
     text.add("screen A{level} 1 KB\ntap go -> push A{level + 1}\non done -> replace B{level}\n")
     text.add("screen B{level} 1 KB\ntap go -> push A{level + 1}\non done -> return done\n")
@@ -229,12 +246,25 @@ test "taps that are listed in parts still give the printed numbers" {
   check_report(app)
 }
 
-test "a budget leaves the parts as they are" { check_budgets(doubling_app(5, "Big")) }
+test "a budget leaves the parts as they are" {
+  app = doubling_app(5, "Big")
+  expect report_on(app).starts_with("Bounded") and report_on(app).contains("Part 1:")
+  check_budgets(app)
+}
+
+test "a doubt leaves the parts as they are" {
+  var app = doubling_app(5, "Big")
+  parts = lines_under(report_on(app), "Part 1:")
+  app.screens.push(Screen { name: "Old", cost: 1 })
+  expect report_on(app).starts_with("Unsure") and lines_under(report_on(app), "Part 1:") == parts
+  check_report(app)
+  check_budgets(app)
+}
 
 test "a miss shares its parts with the peak or the loop, and comes before them" {
-  (prize, id, last_title) = each(("Big", 1, "Taps from launch:"), ("Feed", 2, "Left beneath Feed"))
+  (prize, last_title) = each(("Big", "Taps from launch:"), ("Feed", "Left beneath Feed"))
   var app = doubling_app(6, prize)
-  app.screens[id].taps["leave"] = :back_to(3, "")
+  app.screens[1].taps["leave"] = :back_to(2, "")
   report = report_on(app)
   titles = report.split_text("\n\n").map(paragraph => copy paragraph.lines()[0])
   at = titles.find("{prize} misses A0 after these taps from launch:") else panic("it can miss")
@@ -276,11 +306,17 @@ test "a stretch that's needed twice is a part only if it's over 20 taps" {
 }
 
 test "a route with more taps than an Int can count gets a short report" {
-  report = report_on(doubling_app(200, "Big"))
-  expect report.lines()[0]
+  var app = doubling_app(200, "Big")
+  sure = report_on(app)
+  expect sure.lines()[0] == "Bounded: the stack holds at most 901 MB."
+  expect sure.lines().size < 2000
+
+  app.screens.push(Screen { name: "Old", cost: 1 })
+  unsure = report_on(app)
+  expect unsure.lines()[0]
     == "Unsure: the stack holds at most 901 MB as written, but a screen is never shown."
-  expect lines_under(report, "Not counted:") == ["Feed is never shown"]
-  expect report.lines().size < 2000
+  expect lines_under(unsure, "Not counted:") == ["Old is never shown"]
+  expect unsure.lines().size < 2000
 }
 
 // The ways that a phone finds out of the flow which starts at a screen, in a report's words.

@@ -1,6 +1,7 @@
 // Generates apps for the tests to analyze. The same seed always gives the same app.
 import random
 import ./app { Action, App, Screen, ScreenId }
+import ./phone { Event, ample_depth, events_from, explore }
 
 pub type Shape = tangled | layered | tangled_going_back | layered_going_back
 
@@ -162,4 +163,62 @@ fn nearby_action(edit rng: random.Rng, ids: [ScreenId], rank: Int) -> Action {
     (62..=64, _) => :home
     else => :back(results[rng.below(results.size)])
   }
+}
+
+// The same app, without all that a phone finds to doubt. It passes unless it has a growing loop.
+pub fn without_doubts(take app: App) -> App {
+  without_unshown_screens(without_unfired_handlers(without_misses(app)))
+}
+
+// The same app, without each `back to` that a phone can make miss.
+pub fn without_misses(take app: App) -> App {
+  events = events_from(app, explore(app, app.start, ample_depth))
+  for id, edit screen in app.screens {
+    screen.taps.retain((_, action) => not can_miss(events, id, action))
+    screen.handlers.retain((_, action) => not can_miss(events, id, action))
+  }
+
+  app
+}
+
+fn can_miss(events: Map<Event, Int>, screen: Int, action: Action) -> Bool {
+  action is :back_to(name, result) and events.has(:missed(screen, name, result))
+}
+
+// The same app, without each `on` that a phone can't fire.
+pub fn without_unfired_handlers(take app: App) -> App {
+  events = events_from(app, explore(app, app.start, ample_depth))
+  for id, edit screen in app.screens {
+    screen.handlers.retain((result, _) => events.has(:received(id, result)))
+  }
+
+  app
+}
+
+// The same app, with only the screens that a phone can show. None of those may name another, so
+// remove misses and unfired `on`s first.
+pub fn without_unshown_screens(app: App) -> App {
+  tops = explore(app, app.start, ample_depth).filter_map((phone, _) => phone.stack.last())
+  kept = Set.of(tops).keys().sorted()
+  var screens: List<Screen> = kept.map(id => copy app.screens[id])
+  for edit screen in screens {
+    for _, edit action in screen.taps { action = renumber_action(kept, action) }
+    for _, edit action in screen.handlers { action = renumber_action(kept, action) }
+  }
+
+  // If home is never shown, nothing goes there, and any screen will do.
+  App { screens, start: renumber(kept, app.start), home: kept.find(app.home) else 0 }
+}
+
+fn renumber_action(kept: [Int], action: Action) -> Action {
+  match action {
+    :push(target) => :push(renumber(kept, target))
+    :replace(target) => :replace(renumber(kept, target))
+    :back_to(name, result) => :back_to(renumber(kept, name), result)
+    :back(_) | :home => action
+  }
+}
+
+fn renumber(kept: [Int], screen: ScreenId) -> ScreenId {
+  kept.find(screen) else panic("a shown screen only names shown ones")
 }
