@@ -1,18 +1,22 @@
 // These tests run the real main on a simulated machine.
-import server/scenarios { CommandResult, run_command }
+import server/scenarios { CommandResult }
+
+with scenarios
 
 const payments: [u8] = embed "../examples/payments.nav"
 const pay_again: [u8] = embed "../examples/pay-again.nav"
 
-fn with_tool(scene: fn()) {
-  scenarios.run(main, autostart: false, scene: () => {
-    scenarios.write_file("payments.nav", payments)
-    scenarios.write_file("pay-again.nav", pay_again)
-    scene()
+// Runs the command once, on a fresh machine that has just these files.
+fn run(arguments: Str = "", input: [u8] = [], files: [(Str, [u8])] = []) -> CommandResult {
+  var result = CommandResult {}
+  scenarios.run(main, autostart: false, files: files, scene: () => {
+    result = scenarios.run_command(arguments, input: input)
   })
+
+  result
 }
 
-test "a bounded app gets its heaviest stack and the taps that lead there" with scenarios {
+test "a bounded app gets its heaviest stack and the taps that lead there" {
   stdout = """
     Bounded: the stack holds at most 45.5 MB.
 
@@ -37,12 +41,10 @@ test "a bounded app gets its heaviest stack and the taps that lead there" with s
       History returns (no result)
 
     """
-  with_tool(() => {
-    expect run_command("payments.nav") == CommandResult { stdout }
-  })
+  expect run("payments.nav", files: [("payments.nav", payments)]) == CommandResult { stdout }
 }
 
-test "an unbounded app gets a loop, and exits with 1" with scenarios {
+test "an unbounded app gets a loop, and exits with 1" {
   stdout = """
     Unbounded: a loop adds 9.5 MB each time it's repeated.
 
@@ -64,12 +66,11 @@ test "an unbounded app gets a loop, and exits with 1" with scenarios {
       Pin returns ok
 
     """
-  with_tool(() => {
-    expect run_command("pay-again.nav") == CommandResult { exit_code: 1, stdout }
-  })
+  expect run("pay-again.nav", files: [("pay-again.nav", pay_again)])
+    == CommandResult { exit_code: 1, stdout }
 }
 
-test "a leak that's hidden by a misspelled result doesn't pass" with scenarios {
+test "a leak that's hidden by a misspelled result doesn't pass" {
   stdout = """
     Unsure: the stack holds at most 20.8 MB as written, but a result never arrives.
 
@@ -91,13 +92,11 @@ test "a leak that's hidden by a misspelled result doesn't pass" with scenarios {
       Receipt is never shown
 
     """
-  with_tool(() => {
-    scenarios.write_file("pay-again.nav", pay_again.replace("return ok", "return OK"))
-    expect run_command("pay-again.nav") == CommandResult { exit_code: 3, stdout }
-  })
+  slip = pay_again.replace("return ok", "return OK")
+  expect run("slip.nav", files: [("slip.nav", slip)]) == CommandResult { exit_code: 3, stdout }
 }
 
-test "the first line is the same if several results never arrive" with scenarios {
+test "the first line is the same if several results never arrive" {
   input = """
     screen Home 10 MB
       tap Sign in -> push Otp
@@ -135,12 +134,10 @@ test "the first line is the same if several results never arrive" with scenarios
       Amount never receives wrong
 
     """
-  with_tool(() => {
-    expect run_command("", input: input) == CommandResult { exit_code: 3, stdout }
-  })
+  expect run(input: input) == CommandResult { exit_code: 3, stdout }
 }
 
-test "a half-written description gets an answer, but doesn't pass" with scenarios {
+test "a half-written description gets an answer, but doesn't pass" {
   input = """
     screen Home 10 MB
       on paid -> home
@@ -158,12 +155,10 @@ test "a half-written description gets an answer, but doesn't pass" with scenario
       Home never receives paid
 
     """
-  with_tool(() => {
-    expect run_command("", input: input) == CommandResult { exit_code: 3, stdout }
-  })
+  expect run(input: input) == CommandResult { exit_code: 3, stdout }
 }
 
-test "a growing loop is reported even if a result never arrives" with scenarios {
+test "a growing loop is reported even if a result never arrives" {
   input = """
     screen Home 10 MB
       tap Help -> push Help
@@ -190,13 +185,10 @@ test "a growing loop is reported even if a result never arrives" with scenarios 
       Home never receives paid
 
     """
-  with_tool(() => {
-    expect run_command("", input: input) == CommandResult { exit_code: 1, stdout }
-  })
+  expect run(input: input) == CommandResult { exit_code: 1, stdout }
 }
 
-test "an unshown screen causes doubt, but not its `on` or a result that nothing waits for"
-    with scenarios {
+test "an unshown screen causes doubt, but not its `on` or a result that nothing waits for" {
   input = """
     screen Home 10 MB
       tap Selfie -> push Camera
@@ -222,13 +214,11 @@ test "an unshown screen causes doubt, but not its `on` or a result that nothing 
       Old is never shown
 
     """
-  with_tool(() => {
-    expect run_command("", input: input) == CommandResult { exit_code: 3, stdout }
-    expect run_command("", input: input.cut_text("screen Old").0).exit_code == 0
-  })
+  expect run(input: input) == CommandResult { exit_code: 3, stdout }
+  expect run(input: input.cut_text("screen Old").0).exit_code == 0
 }
 
-test "a result that arrives through a replace and a nested flow causes no doubt" with scenarios {
+test "a result that arrives through a replace and a nested flow causes no doubt" {
   input = """
     screen Home 10 MB
       tap Send -> push Amount
@@ -261,12 +251,10 @@ test "a result that arrives through a replace and a nested flow causes no doubt"
       Receipt never returns
 
     """
-  with_tool(() => {
-    expect run_command("", input: input) == CommandResult { stdout }
-  })
+  expect run(input: input) == CommandResult { stdout }
 }
 
-test "what a misspelled result leaves out is listed" with scenarios {
+test "what a misspelled result leaves out is listed" {
   input = """
     screen Home 1 MB
       tap Pay -> push Pin
@@ -277,13 +265,11 @@ test "what a misspelled result leaves out is listed" with scenarios {
       tap Back -> return canceled
     screen Receipt 9 MB
     """
-  with_tool(() => {
-    (_, unused) = run_command("-", input: input).stdout.cut_text("Not counted:\n")
-    expect unused == "  Home never receives okay\n  Receipt is never shown\n"
-  })
+  (_, unused) = run("-", input: input).stdout.cut_text("Not counted:\n")
+  expect unused == "  Home never receives okay\n  Receipt is never shown\n"
 }
 
-test "a peak may need no taps, and a name can't send escapes to the terminal" with scenarios {
+test "a peak may need no taps, and a name can't send escapes to the terminal" {
   stdout = """
     Unsure: the stack holds at most 1 MB as written, but a screen is never shown.
 
@@ -297,17 +283,15 @@ test "a peak may need no taps, and a name can't send escapes to the terminal" wi
       B\u{fffd}c is never shown
 
     """
-  with_tool(() => {
-    expect run_command("", input: "screen A\u{1b}c 1 MB\nscreen B\u{1b}c 1 MB")
-      == CommandResult { exit_code: 3, stdout }
+  expect run(input: "screen A\u{1b}c 1 MB\nscreen B\u{1b}c 1 MB")
+    == CommandResult { exit_code: 3, stdout }
 
-    (_, some(peak)) = stdout.cut_text("\nNot counted:").0.cut('\n') else panic("it has a headline")
-    expect run_command("", input: "screen A\u{1b}c 1 MB")
-      == CommandResult { stdout: "Bounded: the stack holds at most 1 MB.\n{peak}" }
-  })
+  (_, some(peak)) = stdout.cut_text("\nNot counted:").0.cut('\n') else panic("it has a headline")
+  expect run(input: "screen A\u{1b}c 1 MB")
+    == CommandResult { stdout: "Bounded: the stack holds at most 1 MB.\n{peak}" }
 }
 
-test "a loop's titles, labels and results can't send escapes either" with scenarios {
+test "a loop's titles, labels and results can't send escapes either" {
   stdout = """
     Unbounded: a loop adds 1 MB each time it's repeated.
 
@@ -325,12 +309,10 @@ test "a loop's titles, labels and results can't send escapes either" with scenar
 
     """
   input = "screen A\u{1b}c 1 MB\ntap x\u{7} -> push A\u{1b}c\ntap y -> return r\u{9b}"
-  with_tool(() => {
-    expect run_command("", input: input) == CommandResult { exit_code: 1, stdout }
-  })
+  expect run(input: input) == CommandResult { exit_code: 1, stdout }
 }
 
-test "a direction mark is shown in the heaviest stack as it is in the taps" with scenarios {
+test "a direction mark is shown in the heaviest stack as it is in the taps" {
   input = """
     screen Home\u{200f} 10 MB
       tap Send -> push Pay
@@ -350,12 +332,10 @@ test "a direction mark is shown in the heaviest stack as it is in the taps" with
       Pay never returns
 
     """
-  with_tool(() => {
-    expect run_command("", input: input) == CommandResult { stdout }
-  })
+  expect run(input: input) == CommandResult { stdout }
 }
 
-test "a direction mark is shown in a loop's table as it is in the taps" with scenarios {
+test "a direction mark is shown in a loop's table as it is in the taps" {
   input = """
     screen Chat\u{200e} 9 MB
       tap A payment -> push Bill\u{61c}
@@ -381,12 +361,10 @@ test "a direction mark is shown in a loop's table as it is in the taps" with sce
       Bill\u{fffd} never returns
 
     """
-  with_tool(() => {
-    expect run_command("", input: input) == CommandResult { exit_code: 1, stdout }
-  })
+  expect run(input: input) == CommandResult { exit_code: 1, stdout }
 }
 
-test "`back to` leaves a whole flow at once" with scenarios {
+test "`back to` leaves a whole flow at once" {
   input = """
     screen Home 14 MB
       tap Scan -> push Scanner
@@ -428,12 +406,10 @@ test "`back to` leaves a whole flow at once" with scenarios {
       Share never returns
 
     """
-  with_tool(() => {
-    expect run_command("", input: input) == CommandResult { stdout }
-  })
+  expect run(input: input) == CommandResult { stdout }
 }
 
-test "the screens that `back to` passes get no result" with scenarios {
+test "the screens that `back to` passes get no result" {
   input = """
     screen Home 10 MB
       tap Send -> push Amount
@@ -469,12 +445,10 @@ test "the screens that `back to` passes get no result" with scenarios {
       Offer is never shown
 
     """
-  with_tool(() => {
-    expect run_command("", input: input) == CommandResult { exit_code: 3, stdout }
-  })
+  expect run(input: input) == CommandResult { exit_code: 3, stdout }
 }
 
-test "a loop may go back, and grow from the screen that it reveals" with scenarios {
+test "a loop may go back, and grow from the screen that it reveals" {
   input = """
     screen Home 10 MB
       tap Send -> push Amount
@@ -506,12 +480,10 @@ test "a loop may go back, and grow from the screen that it reveals" with scenari
       Receipt goes back to Amount with again
 
     """
-  with_tool(() => {
-    expect run_command("", input: input) == CommandResult { exit_code: 1, stdout }
-  })
+  expect run(input: input) == CommandResult { exit_code: 1, stdout }
 }
 
-test "a `back to` that can miss doesn't pass, and gets its taps" with scenarios {
+test "a `back to` that can miss doesn't pass, and gets its taps" {
   input = """
     screen Home 14 MB
       tap Contacts -> push Chat
@@ -549,12 +521,10 @@ test "a `back to` that can miss doesn't pass, and gets its taps" with scenarios 
       Detail can miss Chat
 
     """
-  with_tool(() => {
-    expect run_command("", input: input) == CommandResult { exit_code: 3, stdout }
-  })
+  expect run(input: input) == CommandResult { exit_code: 3, stdout }
 }
 
-test "an `on` can miss, and that leads the report even if a result never arrives" with scenarios {
+test "an `on` can miss, and that leads the report even if a result never arrives" {
   input = """
     start Login
     home Home
@@ -593,13 +563,10 @@ test "an `on` can miss, and that leads the report even if a result never arrives
       Home is never shown
 
     """
-  with_tool(() => {
-    expect run_command("", input: input) == CommandResult { exit_code: 3, stdout }
-  })
+  expect run(input: input) == CommandResult { exit_code: 3, stdout }
 }
 
-test "a growing loop is reported with a miss, and a screen never counts as its own NAME"
-    with scenarios {
+test "a growing loop is reported with a miss, and a screen never counts as its own NAME" {
   input = """
     screen Home 10 MB
       tap Offers -> push Offer
@@ -630,12 +597,10 @@ test "a growing loop is reported with a miss, and a screen never counts as its o
       Offer can miss Offer
 
     """
-  with_tool(() => {
-    expect run_command("", input: input) == CommandResult { exit_code: 1, stdout }
-  })
+  expect run(input: input) == CommandResult { exit_code: 1, stdout }
 }
 
-test "a peak fits its budget unless it's more, even by 1 KB" with scenarios {
+test "a peak fits its budget unless it's more, even by 1 KB" {
   input = """
     screen Home 14 MB
       tap Send money -> push Amount
@@ -665,20 +630,17 @@ test "a peak fits its budget unless it's more, even by 1 KB" with scenarios {
     """
   within = "Within budget: the stack holds at most 23.5 MB, and"
   over = "Over budget: the stack can hold 23.5 MB, but only"
-  with_tool(() => {
-    scenarios.write_file("pay.nav", input)
-    expect run_command("--budget 30", input: input)
-      == CommandResult { stdout: "{within} 30 MB is allowed.\n\n{rest}" }
-    expect run_command("--budget 23.50 pay.nav")
-      == CommandResult { stdout: "{within} 23.5 MB is allowed.\n\n{rest}" }
-    expect run_command("--budget 23.499 -", input: input)
-      == CommandResult { exit_code: 4, stdout: "{over} 23.499 MB is allowed.\n\n{rest}" }
-    expect run_command("", input: input)
-      == CommandResult { stdout: "Bounded: the stack holds at most 23.5 MB.\n\n{rest}" }
-  })
+  expect run("--budget 30", input: input)
+    == CommandResult { stdout: "{within} 30 MB is allowed.\n\n{rest}" }
+  expect run("--budget 23.50 pay.nav", files: [("pay.nav", input)])
+    == CommandResult { stdout: "{within} 23.5 MB is allowed.\n\n{rest}" }
+  expect run("--budget 23.499 -", input: input)
+    == CommandResult { exit_code: 4, stdout: "{over} 23.499 MB is allowed.\n\n{rest}" }
+  expect run(input: input)
+    == CommandResult { stdout: "Bounded: the stack holds at most 23.5 MB.\n\n{rest}" }
 }
 
-test "the budget may come after the file" with scenarios {
+test "the budget may come after the file" {
   input = """
     screen Home 14 MB
       tap Scan -> push Scanner
@@ -713,34 +675,28 @@ test "the budget may come after the file" with scenarios {
       Receipt returns (no result)
 
     """
-  with_tool(() => {
-    scenarios.write_file("scan.nav", input)
-    expect run_command("scan.nav --budget 64") == CommandResult { exit_code: 4, stdout }
-  })
+  expect run("scan.nav --budget 64", files: [("scan.nav", input)])
+    == CommandResult { exit_code: 4, stdout }
 }
 
-test "a growing loop keeps its report and exit code, whatever the budget" with scenarios {
+test "a growing loop keeps its report and exit code, whatever the budget" {
   budget = each("0.001", "1000000")
-  with_tool(() => {
-    expect run_command("--budget {budget} pay-again.nav")
-      == CommandResult { exit_code: 1, stdout: run_command("pay-again.nav").stdout }
-  })
+  expect run("--budget {budget}", input: pay_again)
+    == CommandResult { exit_code: 1, stdout: run(input: pay_again).stdout }
 }
 
-test "an unsure app can be over budget, but never within it" with scenarios {
+test "an unsure app can be over budget, but never within it" {
   slip = each("return OK", "back to Receipt with ok")
-  with_tool(() => {
-    scenarios.write_file("slip.nav", pay_again.replace("return ok", slip))
-    unsure = run_command("slip.nav").stdout
-    expect run_command("--budget 20.8 slip.nav") == CommandResult { exit_code: 3, stdout: unsure }
+  input = pay_again.replace("return ok", slip)
+  unsure = run(input: input).stdout
+  expect run("--budget 20.8", input: input) == CommandResult { exit_code: 3, stdout: unsure }
 
-    over = "Over budget: the stack can hold 20.8 MB, but only 20.799 MB is allowed."
-    expect run_command("--budget 20.799 slip.nav")
-      == CommandResult { exit_code: 4, stdout: unsure.replace(unsure.lines()[0], over) }
-  })
+  over = "Over budget: the stack can hold 20.8 MB, but only 20.799 MB is allowed."
+  expect run("--budget 20.799", input: input)
+    == CommandResult { exit_code: 4, stdout: unsure.replace(unsure.lines()[0], over) }
 }
 
-test "one lost line can't make an app pass its budget" with scenarios {
+test "one lost line can't make an app pass its budget" {
   rest = """
     Heaviest stack, bottom first:
       Home     14 MB
@@ -762,16 +718,14 @@ test "one lost line can't make an app pass its budget" with scenarios {
     """
   unsure = "Unsure: the stack holds at most 32 MB as written, but a screen is never shown."
   over = "Over budget: the stack can hold 32 MB, but only 31.999 MB is allowed."
-  with_tool(() => {
-    scenarios.write_file("cut.nav", payments.replace("  on paid -> push Receipt\n", ""))
-    expect run_command("--budget 40 cut.nav")
-      == CommandResult { exit_code: 3, stdout: "{unsure}\n\n{rest}" }
-    expect run_command("--budget 31.999 cut.nav")
-      == CommandResult { exit_code: 4, stdout: "{over}\n\n{rest}" }
-  })
+  input = payments.replace("  on paid -> push Receipt\n", "")
+  expect run("--budget 40", input: input)
+    == CommandResult { exit_code: 3, stdout: "{unsure}\n\n{rest}" }
+  expect run("--budget 31.999", input: input)
+    == CommandResult { exit_code: 4, stdout: "{over}\n\n{rest}" }
 }
 
-test "a loop that's hidden by `return home` for `home` doesn't pass" with scenarios {
+test "a loop that's hidden by `return home` for `home` doesn't pass" {
   input = """
     start Login
     screen Home 90 MB
@@ -792,55 +746,41 @@ test "a loop that's hidden by `return home` for `home` doesn't pass" with scenar
       Home is never shown
 
     """
-  with_tool(() => {
-    expect run_command("", input: input) == CommandResult { exit_code: 3, stdout }
-  })
+  expect run(input: input) == CommandResult { exit_code: 3, stdout }
 }
 
-test "the help gives the budget and its exit code" with scenarios {
-  with_tool(() => {
-    help = run_command("--help").stdout
-    expect help.contains("--budget MB") and help.contains("Exits with 4")
-  })
-}
-
-test "the help gives the exit code for an unsure answer" with scenarios {
-  with_tool(() => {
-    help = run_command("--help").stdout
-    expect help.contains("Exits with 3 if") and help.contains("can miss")
-    expect help.contains("a screen is never shown")
-  })
+test "the help gives the budget, and the exit codes for an unsure or over-budget app" {
+  help = run("--help").stdout
+  expect help.contains("--budget MB") and help.contains("Exits with 4")
+  expect help.contains("Exits with 3 if") and help.contains("can miss")
+  expect help.contains("a screen is never shown")
 }
 
 fn trouble(message: Str) -> CommandResult {
   CommandResult { exit_code: 2, stderr: "screenstack: {message}\n" }
 }
 
-test "trouble exits with 2, and prints no report" with scenarios {
-  with_tool(() => {
-    expect run_command("x") == trouble(`"x": no such file or folder`)
-    expect run_command("", input: "screen A 1 MB\ntap x -> push B")
-      == trouble(`line 2: there is no screen named "B"`)
-    scenarios.write_file("binary", [0xff, 0xfe])
-    expect run_command("binary") == trouble("line 1: the description isn't UTF-8 text")
-    expect run_command("payments.nav pay-again.nav")
-      is CommandResult { exit_code: 2, stdout: "", .. }
-  })
+test "trouble exits with 2, and prints no report" {
+  expect run("x") == trouble(`"x": no such file or folder`)
+  expect run(input: "screen A 1 MB\ntap x -> push B")
+    == trouble(`line 2: there is no screen named "B"`)
+  expect run("binary", files: [("binary", [0xff, 0xfe])])
+    == trouble("line 1: the description isn't UTF-8 text")
+  expect run("a.nav b.nav", files: [("a.nav", payments), ("b.nav", pay_again)])
+    is CommandResult { exit_code: 2, stdout: "", .. }
 }
 
-test "a mistake in a `back to` is refused with its line" with scenarios {
+test "a mistake in a `back to` is refused with its line" {
   home = "screen Home 10 MB\n  tap Send -> push Pay\n"
   forms = "push SCREEN, replace SCREEN, return, return RESULT, back to SCREEN, "
     + "back to SCREEN with RESULT or home"
-  with_tool(() => {
-    expect run_command("", input: "{home}screen Pay 6 MB\n  tap Cancel -> back to Hmoe\n")
-      == trouble(`line 4: there is no screen named "Hmoe"`)
-    input = "{home}  on paid -> home\nscreen Pay 6 MB\n  tap Done -> back to Home paid\n"
-    expect run_command("", input: input) == trouble("line 5: expected {forms}")
-  })
+  expect run(input: "{home}screen Pay 6 MB\n  tap Cancel -> back to Hmoe\n")
+    == trouble(`line 4: there is no screen named "Hmoe"`)
+  input = "{home}  on paid -> home\nscreen Pay 6 MB\n  tap Done -> back to Home paid\n"
+  expect run(input: input) == trouble("line 5: expected {forms}")
 }
 
-test "a budget that's wrong, missing or given twice is refused" with scenarios {
+test "a budget that's wrong, missing or given twice is refused" {
   option = each(
     "--budget 0",
     "--budget 23.4996",
@@ -852,42 +792,34 @@ test "a budget that's wrong, missing or given twice is refused" with scenarios {
     "--budget payments.nav",
     "--budget 1 --budget 64",
   )
-  with_tool(() => {
-    expect run_command("payments.nav {option}")
-        is CommandResult { exit_code: 2, stdout: "", stderr }
-      and stderr.lines()[0].contains("--budget")
-  })
+  expect run("payments.nav {option}", files: [("payments.nav", payments)])
+      is CommandResult { exit_code: 2, stdout: "", stderr }
+    and stderr.lines()[0].contains("--budget")
 }
 
-test "a name that only looks like a screen's is refused as a lookalike" with scenarios {
+test "a name that only looks like a screen's is refused as a lookalike" {
   home = "screen Home 10 MB\n  tap Send -> push Pay\n"
-  with_tool(() => {
-    expect run_command("", input: "{home}screen Pay\u{200b} 2 MB\n")
-      == trouble(`line 2: "Pay" looks like "Pay<U+200B>" on line 3, but is spelled differently`)
-    input = "{home}screen Pay 2 MB\n  tap Done -> back to Home\u{200b} with paid\n"
-    expect run_command("", input: input)
-      == trouble(`line 4: "Home<U+200B>" looks like "Home" on line 1, but is spelled differently`)
-  })
+  expect run(input: "{home}screen Pay\u{200b} 2 MB\n")
+    == trouble(`line 2: "Pay" looks like "Pay<U+200B>" on line 3, but is spelled differently`)
+  input = "{home}screen Pay 2 MB\n  tap Done -> back to Home\u{200b} with paid\n"
+  expect run(input: input)
+    == trouble(`line 4: "Home<U+200B>" looks like "Home" on line 1, but is spelled differently`)
 }
 
-test "a refusal shows the hidden characters on its line" with scenarios {
+test "a refusal shows the hidden characters on its line" {
   cost = "expected a cost such as 800 KB or 12.5 MB, in whole KB from 1 KB to 1000000 MB"
-  with_tool(() => {
-    expect run_command("", input: "screen Home 10 MB\n  screen भुगतान 14\u{a0}MB  # pasted\n")
-      == trouble("line 2: {cost}; the line reads \"screen भुगतान 14<U+00A0>MB\"")
-    unknown = `there is no screen named "Pay<U+200B>"`
-    expect run_command("", input: "\tstart\tPay\u{200b}\t\nscreen Home 10 MB")
-      == trouble("line 1: {unknown}; the line reads \"start\tPay<U+200B>\"")
-  })
+  expect run(input: "screen Home 10 MB\n  screen भुगतान 14\u{a0}MB  # pasted\n")
+    == trouble("line 2: {cost}; the line reads \"screen भुगतान 14<U+00A0>MB\"")
+  unknown = `there is no screen named "Pay<U+200B>"`
+  expect run(input: "\tstart\tPay\u{200b}\t\nscreen Home 10 MB")
+    == trouble("line 1: {unknown}; the line reads \"start\tPay<U+200B>\"")
 }
 
-test "a misspelled `screen` line is blamed, and not the line that names its screen" with scenarios {
+test "a misspelled `screen` line is blamed, and not the line that names its screen" {
   home = "screen Home 10 MB\n  tap Send -> push Pay\n"
   found = "line 3: expected screen, tap, on, start or home, but found"
-  with_tool(() => {
-    expect run_command("", input: "{home}Screen Pay 2 MB\n  tpa Done -> return\n")
-      == trouble("{found} \"Screen\"")
-    expect run_command("", input: "\u{feff}{home}\u{feff}screen Pay 2 MB\n")
-      == trouble("{found} \"<U+FEFF>screen\"; the line reads \"<U+FEFF>screen Pay 2 MB\"")
-  })
+  expect run(input: "{home}Screen Pay 2 MB\n  tpa Done -> return\n")
+    == trouble("{found} \"Screen\"")
+  expect run(input: "\u{feff}{home}\u{feff}screen Pay 2 MB\n")
+    == trouble("{found} \"<U+FEFF>screen\"; the line reads \"<U+FEFF>screen Pay 2 MB\"")
 }
