@@ -54,3 +54,8 @@ test "a budget that's wrong, missing or given twice is refused" {
       is CommandResult { exit_code: 2, stdout: "", stderr }
     and stderr.lines()[0].contains("--budget")
 }
+
+test "a second budget can't loosen the first" {
+  expect run("--budget 8 --budget 64", input: "screen Home 10 MB\n")
+    == trouble("--budget was given twice (see --help)")
+}

@@ -112,3 +112,74 @@ test "`back to` leaves a whole flow at once" {
     """
   expect run(input: input) == CommandResult { stdout }
 }
+
+test "the screen at launch can be a nested flow too, once home is beneath it" {
+  input = """
+    start Login
+    screen Home 10 MB
+      tap Switch account -> push Login
+    screen Login 3 MB
+      tap Enter -> home
+    """
+  stdout = """
+    Bounded: the stack holds at most 13 MB.
+
+    Heaviest stack, bottom first:
+      Home   10 MB
+      Login   3 MB
+
+    Taps from launch:
+      1. On Login, tap Enter
+      2. On Home, tap Switch account
+
+    How each nested flow can return:
+      Login never returns
+
+    """
+  expect run(input: input) == CommandResult { stdout }
+}
+
+test "the nearer of two equal stacks is given, and flows that never return are no fault" {
+  input = """
+    screen Home 10 MB
+      tap Bills -> push Bills
+      tap Scan -> push Scanner
+    screen Bills 8 MB
+      tap Open -> push Bill
+    screen Bill 12 MB
+    screen Scanner 20 MB
+    """
+  stdout = """
+    Bounded: the stack holds at most 30 MB.
+
+    Heaviest stack, bottom first:
+      Home     10 MB
+      Scanner  20 MB
+
+    Taps from launch:
+      1. On Home, tap Scan
+
+    How each nested flow can return:
+      Bills never returns
+      Bill never returns
+      Scanner never returns
+
+    """
+  expect run(input: input) == CommandResult { stdout }
+}
+
+test "the bottom screen is no nested flow, even if it can return" {
+  input = "screen Wallet 6 MB\r\n  tap Cards -> replace Cards  # a tab\r\n  tap Quit -> return\r\n"
+    + "screen Cards 7500KB\r\n  tap Wallet -> replace Wallet\r\n"
+  stdout = """
+    Bounded: the stack holds at most 7.5 MB.
+
+    Heaviest stack, bottom first:
+      Cards  7.5 MB
+
+    Taps from launch:
+      1. On Wallet, tap Cards
+
+    """
+  expect run(input: input) == CommandResult { stdout }
+}

@@ -128,3 +128,63 @@ test "one lost line can't make an app pass its budget" {
   expect run("--budget 31.999", input: input)
     == CommandResult { exit_code: 4, stdout: "{over}\n\n{rest}" }
 }
+
+test "a report that's within budget lists a long stretch once, as a part" {
+  var input = """
+    screen Home 10 MB
+      tap Verify me -> push Step1
+      on done -> replace Partner
+    screen Partner 12 MB
+      tap Verify partner -> push Step1
+      on done -> push Account
+    screen Account 30 MB
+
+    """
+  for step in 1..=20 {
+    input.add("screen Step{step} 1 MB\n  tap Next -> replace Step{step + 1}\n")
+  }
+
+  input.add("screen Step21 1 MB\n  tap Finish -> return done\n")
+  stdout = """
+    Within budget: the stack holds at most 42 MB, and 42 MB is allowed.
+
+    Heaviest stack, bottom first:
+      Partner  12 MB
+      Account  30 MB
+
+    Taps from launch:
+      1. On Home, tap Verify me
+      2. On Step1, do part 1
+      3. On Partner, tap Verify partner
+      4. On Step1, do part 1
+
+    Part 1:
+      1. On Step1, tap Next
+      2. On Step2, tap Next
+      3. On Step3, tap Next
+      4. On Step4, tap Next
+      5. On Step5, tap Next
+      6. On Step6, tap Next
+      7. On Step7, tap Next
+      8. On Step8, tap Next
+      9. On Step9, tap Next
+      10. On Step10, tap Next
+      11. On Step11, tap Next
+      12. On Step12, tap Next
+      13. On Step13, tap Next
+      14. On Step14, tap Next
+      15. On Step15, tap Next
+      16. On Step16, tap Next
+      17. On Step17, tap Next
+      18. On Step18, tap Next
+      19. On Step19, tap Next
+      20. On Step20, tap Next
+      21. On Step21, tap Finish
+
+    How each nested flow can return:
+      Account never returns
+      Step1 returns done
+
+    """
+  expect run("--budget 42", input: input) == CommandResult { stdout }
+}

@@ -40,3 +40,13 @@ test "a misspelled `screen` line is blamed, and not the line that names its scre
   expect run(input: "\u{feff}{home}\u{feff}screen Pay 2 MB\n")
     == trouble("{found} \"<U+FEFF>screen\"; the line reads \"<U+FEFF>screen Pay 2 MB\"")
 }
+
+test "a screen that's given twice is refused at its second line" {
+  input = "screen Home 10 MB\n  tap Send -> push Pay\nscreen Pay 6 MB\nscreen Home 12 MB\n"
+  expect run(input: input) == trouble(`line 4: "screen Home" is given twice`)
+}
+
+test "a screen seems to be missing if a hidden space joins its name to its cost" {
+  expect run(input: "screen Home 10 MB\n  tap Send -> push Pay\nscreen Pay\u{a0}2 MB\n")
+    == trouble(`line 2: there is no screen named "Pay"`)
+}

@@ -128,3 +128,40 @@ test "a growing loop is reported with a miss, and a screen never counts as its o
     """
   expect run(input: input) == CommandResult { exit_code: 1, stdout }
 }
+
+test "the nearer of two loops is given, and a screen that's never shown is still listed" {
+  input = """
+    screen Home 10 MB
+      tap Offers -> push Offers
+      tap Help -> push Help
+    screen Offers 5 MB
+      tap Open -> push Offer
+    screen Offer 19 MB
+      tap Similar -> push Offer
+    screen Help 800 KB
+      tap Related -> push Help
+    screen Old 4 MB
+    """
+  stdout = """
+    Unbounded: a loop adds 0.8 MB each time it's repeated.
+
+    Taps from launch:
+      1. On Home, tap Help
+
+    Then repeat:
+      1. On Help, tap Related
+
+    Left beneath Help each time:
+      Help  0.8 MB
+
+    How each nested flow can return:
+      Offers never returns
+      Offer never returns
+      Help never returns
+
+    Not counted:
+      Old is never shown
+
+    """
+  expect run(input: input) == CommandResult { exit_code: 1, stdout }
+}
