@@ -44,15 +44,15 @@ pub fn analyze(app: App, budget: Budget? = none) -> Analysis {
   }
 
   claim if result.verdict is :bounded(peak) | :within_budget(peak, _) {
-    respellings.never_exceed(app, peak.kilobytes)
-      and respellings.never_miss(app)
+    respellings.no_spelling_exceeds(app, peak.kilobytes)
+      and respellings.no_spelling_misses(app)
       and result.miss is none
       and navigation.can_show_every_screen(app)
   }
 
   claim if result.verdict is :within_budget(_, allowed) {
     ceiling.is_never_exceeded(app, allowed.kilobytes)
-      and respellings.never_exceed(app, allowed.kilobytes)
+      and respellings.no_spelling_exceeds(app, allowed.kilobytes)
   }
 
   claim if result.verdict is :unsure(_, doubt) { doubts.is_founded(app, result.miss, doubt) }

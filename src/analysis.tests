@@ -187,9 +187,9 @@ fn respell(edit rng: random.Rng, take app: App) -> App {
 }
 
 fn respell_return(edit rng: random.Rng, edit action: Action) {
-  if action is :back(_) { action = :back(spellings[rng.below(spellings.size)]) }
-  if action is :back_to(name, _) {
-    action = :back_to(name, spellings[rng.below(spellings.size)])
+  if action is :return_with(_) { action = :return_with(spellings[rng.below(spellings.size)]) }
+  if action is :back_to(destination, _) {
+    action = :back_to(destination, spellings[rng.below(spellings.size)])
   }
 }
 

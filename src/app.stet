@@ -9,10 +9,11 @@ pub type ScreenId = Size
 pub type Result = Text
 
 pub type Action =
-  | push(ScreenId)     // open a screen on top of this one
-  | replace(ScreenId)  // swap this screen for another
-  | back(Result)       // remove this screen, and give the result to the one beneath
-  // Remove this screen and all others above the nearest such screen beneath, which gets the result.
+  | push(ScreenId)       // open a screen on top of this one
+  | replace(ScreenId)    // swap this screen for another
+  | return_with(Result)  // remove this screen, and give the result to the one beneath
+  // Remove this screen and all others above the nearest copy of this destination beneath, which
+  // gets the result.
   | back_to(ScreenId, Result)
   | home  // clear the stack, and leave only the home screen
 
@@ -30,7 +31,7 @@ pub fn App.target(self, action: Action) -> ScreenId? {
   match action {
     :push(screen) | :replace(screen) => screen
     :home => @home
-    :back(_) | :back_to(_, _) => none
+    :return_with(_) | :back_to(_, _) => none
   }
 }
 

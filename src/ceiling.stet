@@ -95,8 +95,8 @@ fn check_action(
         reaction = app.screens[screen].handlers.get(outcome) else return true
         summary.can(reaction)
       })
-      and evidence.summaries[target].goes_back.all(((name, outcome), _) => {
-        if name != screen { return summary.goes_back.has((name, outcome)) }
+      and evidence.summaries[target].goes_back.all(((destination, outcome), _) => {
+        if destination != screen { return summary.goes_back.has((destination, outcome)) }
         reaction = app.screens[screen].handlers.get(outcome) else return true
         summary.can(reaction)
       })
@@ -104,7 +104,7 @@ fn check_action(
       and evidence.summaries[target].returns.all((outcome, _) => summary.returns.has(outcome))
       and evidence.summaries[target].goes_back.all((exit, _) => summary.goes_back.has(exit))
     :home => evidence.allows(limit, app.home, 0)
-    :back(_) | :back_to(_, _) => true
+    :return_with(_) | :back_to(_, _) => true
   }
 }
 

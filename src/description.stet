@@ -266,7 +266,7 @@ fn check_spelling(edit seen: Spellings, word: Str, line: Int) {
 }
 
 fn check_returned(edit results: Spellings, action: Action, line: Int) {
-  if action is :back(result) | :back_to(_, result) and not result.is_empty() {
+  if action is :return_with(result) | :back_to(_, result) and not result.is_empty() {
     check_spelling(edit results, result, line)
   }
 }
@@ -288,8 +288,8 @@ fn Draft.parse_action(self, text: Str) -> Action {
   match text.words().list() {
     ["push", name] => :push(@find_screen(name))
     ["replace", name] => :replace(@find_screen(name))
-    ["return"] => :back("")
-    ["return", result] => :back(result)
+    ["return"] => :return_with("")
+    ["return", result] => :return_with(result)
     ["back", "to", name] => :back_to(@find_screen(name), "")
     ["back", "to", name, "with", result] => :back_to(@find_screen(name), result)
     ["home"] => :home

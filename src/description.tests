@@ -29,7 +29,7 @@ test "a description gives screens, taps and handlers" {
       Screen {
         name: "Amount",
         cost: 800,
-        taps: Map.of_pairs([("Pay", :back("paid")), ("Back", :back(""))]),
+        taps: Map.of_pairs([("Pay", :return_with("paid")), ("Back", :return_with(""))]),
       },
       Screen { name: "Splash", cost: 2500, taps: Map.of_pairs([("Continue", :replace(0))]) },
     ],

@@ -46,7 +46,8 @@ pub spec fn spells(names: [Text], words: [[u8]], action: Action) -> Bool {
     :push(screen) => words.size == 2 and words[0] == "push" and is_named(names, screen, words[1])
     :replace(screen) =>
       words.size == 2 and words[0] == "replace" and is_named(names, screen, words[1])
-    :back(outcome) => words == if outcome.size == 0 { ["return"] } else { ["return", outcome] }
+    :return_with(outcome) => words
+      == if outcome.size == 0 { ["return"] } else { ["return", outcome] }
     :back_to(screen, outcome) => words.size >= 3
       and words[0] == "back"
       and words[1] == "to"

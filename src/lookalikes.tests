@@ -70,7 +70,7 @@ fn check_spellings(seed: Int) {
 
   // However odd a spelling is, it's fine if it's the only one.
   app = parse(describe(("on % -> home", "*tap b -> return %"), first, first))
-  expect app.screens[0].handlers.has(first) and app.screens[1].taps["b"] == :back(first)
+  expect app.screens[0].handlers.has(first) and app.screens[1].taps["b"] == :return_with(first)
 }
 
 test "two words are refused if they only look the same, and accepted if they look different" {

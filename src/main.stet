@@ -41,8 +41,10 @@ fn main() -> u8 {
     any io.Reader.read_all returned input {
       any analyze(described, _) returned found {
         format.describes(format.lines_of(input), described)
-          and any report.write(shown, told) returned text {
-            identical(shown, described) and identical(told, found) and output == text.bytes
+          and any report.write(reported_app, reported_analysis) returned text {
+            identical(reported_app, described)
+              and identical(reported_analysis, found)
+              and output == text.bytes
           }
       }
     }
@@ -58,8 +60,8 @@ fn main() -> u8 {
         and match found.verdict {
           :bounded(peak) | :within_budget(peak, _) => result == 0
             and ceiling.is_never_exceeded(described, peak.kilobytes)
-            and respellings.never_exceed(described, peak.kilobytes)
-            and respellings.never_miss(described)
+            and respellings.no_spelling_exceeds(described, peak.kilobytes)
+            and respellings.no_spelling_misses(described)
             and navigation.can_show_every_screen(described)
           :over_budget(peak, budget) => result == 4
             and peaks.is_produced(described, found.survey.summaries.moves, peak)
@@ -81,7 +83,7 @@ fn main() -> u8 {
     every analyze(described, budget) returned _ {
       if budget is some(allowed) {
         ceiling.is_never_exceeded(described, allowed.kilobytes)
-          and respellings.never_exceed(described, allowed.kilobytes)
+          and respellings.no_spelling_exceeds(described, allowed.kilobytes)
       }
     }
   }

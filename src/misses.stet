@@ -10,13 +10,13 @@ import ./survey { Survey }
 
 pub data Miss {
   screen: ScreenId,
-  name: ScreenId,       // what it goes back to, which isn't beneath it
-  steps: List<MoveId>,  // a route from launch to `screen`, and then its move that goes back
+  destination: ScreenId,  // what it goes back to, which isn't beneath it
+  steps: List<MoveId>,    // a route from launch to `screen`, and then its move that goes back
 }
 
-// The last of the miss's taps from launch makes its screen miss its name.
+// The last of the miss's taps from launch makes its screen miss its destination.
 pub spec fn is_produced(app: App, moves: [Move], miss: Miss) -> Bool {
-  last_miss(app, [app.start], route_taps(moves, miss.steps)) == (miss.screen, miss.name)
+  last_miss(app, [app.start], route_taps(moves, miss.steps)) == (miss.screen, miss.destination)
 }
 
 // Picks the miss that's the fewest taps from launch.
@@ -51,40 +51,43 @@ fn confirm(app: App, moves: [Move], route: Route, last: MoveId) -> Miss {
 
   var stack = replay.follow(app, moves, app.start, route)
   move = moves[last]
-  :back_to(name, _) = move.action else panic("a miss goes back")
+  :back_to(destination, _) = move.action else panic("a miss goes back")
   if move.recipe is :relayed(_, _) or stack.pop() != move.screen {
     panic("a miss is made by the top screen")
   }
 
-  if stack.has(name) { panic("what's missed isn't beneath") }
-  proof replay.route_ends_in_miss(app, moves, route, last, name)
-  Miss { screen: move.screen, name, steps: route + [last] }
+  if stack.has(destination) { panic("what's missed isn't beneath") }
+  proof replay.route_ends_in_miss(app, moves, route, last, destination)
+  Miss { screen: move.screen, destination, steps: route + [last] }
 }
 
-// For each screen, the names that its own taps and handlers can miss, in the description's order.
-pub fn names_by_screen(app: App, survey: Survey) -> List<List<ScreenId>> {
+// For each screen, the destinations that its own taps and handlers can miss, in the description's
+// order.
+pub fn destinations_by_screen(app: App, survey: Survey) -> List<List<ScreenId>> {
   can_miss = moves_that_can_miss(survey)
   List.filled_by(app.screens.size, id => {
-    var names = Set<ScreenId>()
+    var destinations = Set<ScreenId>()
     for action in survey.summaries.own_actions(app, id) {
-      :back_to(name, result) = action else continue
-      if can_miss[survey.summaries.by_screen[id].goes_back[(name, result)]] { _ = names.add(name) }
+      :back_to(destination, result) = action else continue
+      if can_miss[survey.summaries.by_screen[id].goes_back[(destination, result)]] {
+        _ = destinations.add(destination)
+      }
     }
 
-    names.keys().sorted()
+    destinations.keys().sorted()
   })
 }
 
-// Whether each move goes back to a name that can be absent beneath its screen. A bottom screen's
+// Whether each move goes back to a screen that can be absent beneath its own. A bottom screen's
 // do, and so does any that one of those could relay.
 fn moves_that_can_miss(survey: Survey) -> List<Bool> {
   by_screen = survey.summaries.by_screen
   var relays = List<(Int, Int)>()
   for opener in survey.summaries.moves {
     (:push(target) | :replace(target)) = opener.action else continue
-    for (name, result), closer in by_screen[target].goes_back {
-      if opener.is_revealed_by(:back_to(name, result)) { continue }
-      relays.push((by_screen[opener.screen].goes_back[(name, result)], closer))
+    for (destination, result), closer in by_screen[target].goes_back {
+      if opener.is_revealed_by(:back_to(destination, result)) { continue }
+      relays.push((by_screen[opener.screen].goes_back[(destination, result)], closer))
     }
   }
 

@@ -4,13 +4,13 @@ import ./labels { labels }
 import ./phone { Phone, ample_depth, events_from, explore }
 import ./samples { Shape, sample_app }
 
-// The reported miss as "screen misses name, by taps".
+// The reported miss as "screen misses destination, by taps".
 fn miss_in(text: Str) -> Text? {
   app = description.parse(text)
   analysis = analyze(app)
   miss = try analysis.miss
   taps = labels(analysis.survey.summaries.moves, miss.steps).join(" ")
-  "{app.screens[miss.screen].name} misses {app.screens[miss.name].name}, by {taps}"
+  "{app.screens[miss.screen].name} misses {app.screens[miss.destination].name}, by {taps}"
 }
 
 test "the bottom screen misses whatever it goes back to, and doesn't close the app" {
@@ -69,8 +69,8 @@ fn check_against_phone(app: App) -> Bool {
   expect taps.size == distances.min() and analysis.verdict is :unsure(_, :miss) | :unbounded(_)
   var phone = Phone { stack: [app.start] }
   phone.tap_all(app, taps[..taps.size - 1])
-  expect phone.tap(app, taps[taps.size - 1]).last() is some(:missed(screen, name, _))
-    and (screen, name) == (miss.screen, miss.name)
+  expect phone.tap(app, taps[taps.size - 1]).last() is some(:missed(screen, destination, _))
+    and (screen, destination) == (miss.screen, miss.destination)
   true
 }
 

@@ -18,7 +18,8 @@ pub data Move { screen: ScreenId, action: Action, recipe: Recipe, tap_count: Int
 
 // Whether the move's own screen is revealed, when the screen that it opens leaves by `exit`.
 pub fn Move.is_revealed_by(self, exit: Action) -> Bool {
-  @action is :push(_) and (exit is :back(_) or (exit is :back_to(name, _) and name == @screen))
+  @action is :push(_)
+    and (exit is :return_with(_) or (exit is :back_to(destination, _) and destination == @screen))
 }
 
 // The labels of the taps that a move stands for.

@@ -22,20 +22,20 @@ pub spec fn cost(app: App, screen: Int) -> Int {
 
 pub spec fn weight(app: App, stack: [Int]) -> Int { stack.sum(screen => cost(app, screen)) }
 
-// The stack without the screens above its topmost `name`. It's empty if there's no `name`.
-pub spec fn down_to(stack: [Int], name: Int) -> [Int] {
+// The stack without the screens above its topmost `destination`. It's empty if there's none.
+pub spec fn down_to(stack: [Int], destination: Int) -> [Int] {
   claim result.size <= stack.size and result == stack[..result.size]
-  claim if stack.has(name) { result.last() == name } else { result.is_empty() }
+  claim if stack.has(destination) { result.last() == destination } else { result.is_empty() }
 
   top = stack.last() else return []
-  if top == name { stack } else { down_to(stack[..stack.size - 1], name) }
+  if top == destination { stack } else { down_to(stack[..stack.size - 1], destination) }
 }
 
 // What a return or going back leaves, before any handler runs. It's empty if no screen is revealed.
 pub spec fn uncovered(stack: [Int], action: Action) -> [Int] {
   if stack.is_empty() { return [] }
   beneath = stack[..stack.size - 1]
-  if action is :back_to(name, _) { down_to(beneath, name) } else { beneath }
+  if action is :back_to(destination, _) { down_to(beneath, destination) } else { beneath }
 }
 
 // The stack after its top screen performs an action, and any handlers have run.
@@ -48,11 +48,11 @@ pub spec fn perform(app: App, stack: [Int], action: Action) -> [Int] {
     :push(screen) => stack + [screen]
     :replace(screen) => beneath + [screen]
     :home => [app.home]
-    :back(outcome) | :back_to(_, outcome) => {
+    :return_with(outcome) | :back_to(_, outcome) => {
       left = uncovered(stack, action)
 
       // With nothing to reveal, a return closes the app, and going back misses.
-      revealed = left.last() else return if action is :back(_) { [] } else { stack }
+      revealed = left.last() else return if action is :return_with(_) { [] } else { stack }
       reaction = handler(app, revealed, outcome) else return left
       perform(app, left, reaction)
     }
@@ -84,7 +84,7 @@ pub spec fn can_show_every_screen(app: App) -> Bool {
 pub spec fn delivers(app: App, stack: [Int], action: Action, screen: Int, outcome: Str) -> Bool {
   decreases stack.size
 
-  (:back(returned) | :back_to(_, returned)) = action else return false
+  (:return_with(returned) | :back_to(_, returned)) = action else return false
   left = uncovered(stack, action)
   revealed = left.last() else return false
   if revealed == screen and returned == outcome { return true }
@@ -101,14 +101,17 @@ pub spec fn ends_by_delivering(app: App, labels: [Text], screen: Int, outcome: S
   delivers(app, stack, action, screen, outcome)
 }
 
-// The screen that misses while the top screen performs an action, and the name that it misses. That
-// includes a miss by a handler which the action fires.
+// The screen that misses while the top screen performs an action, and the destination that it
+// misses. That includes a miss by a handler which the action fires.
 pub spec fn miss_during(app: App, stack: [Int], action: Action) -> (Int, Int)? {
   decreases stack.size
 
   top = try stack.last()
-  if action is :back_to(name, _) and not stack[..stack.size - 1].has(name) { return (top, name) }
-  (:back(outcome) | :back_to(_, outcome)) = action else return none
+  if action is :back_to(destination, _) and not stack[..stack.size - 1].has(destination) {
+    return (top, destination)
+  }
+
+  (:return_with(outcome) | :back_to(_, outcome)) = action else return none
   left = uncovered(stack, action)
   miss_during(app, left, try handler(app, try left.last(), outcome))
 }
@@ -129,7 +132,7 @@ pub proof fn return_reveals_the_screen_beneath(
   top: Int,
   outcome: Text,
 ) {
-  claim perform(app, rest + [beneath, top], :back(outcome))
+  claim perform(app, rest + [beneath, top], :return_with(outcome))
     == match handler(app, beneath, outcome) {
       some(reaction) => perform(app, rest + [beneath], reaction)
       none => rest + [beneath]
@@ -141,31 +144,37 @@ pub proof fn return_reveals_the_screen_beneath(
 pub proof fn going_back_reveals_the_nearest(
   app: App,
   rest: [Int],
-  name: ScreenId,
+  destination: ScreenId,
   between: [Int],
   top: Int,
   outcome: Text,
 ) {
-  require not between.has(name)
+  require not between.has(destination)
 
-  spec stack = rest + [name] + between + [top]
-  spec reaction = handler(app, name, outcome)
-  claim perform(app, stack, :back_to(name, outcome))
-    == if reaction is some(action) { perform(app, rest + [name], action) } else { rest + [name] }
+  spec stack = rest + [destination] + between + [top]
+  spec reaction = handler(app, destination, outcome)
+  claim perform(app, stack, :back_to(destination, outcome))
+    == if reaction is some(action) {
+      perform(app, rest + [destination], action)
+    } else {
+      rest + [destination]
+    }
+
   claim every screen: Int {
     every given: Text {
-      delivers(app, stack, :back_to(name, outcome), screen, given)
-        == ((screen == name and given == outcome)
-          or (reaction is some(action) and delivers(app, rest + [name], action, screen, given)))
+      delivers(app, stack, :back_to(destination, outcome), screen, given)
+        == ((screen == destination and given == outcome)
+          or (reaction is some(action)
+            and delivers(app, rest + [destination], action, screen, given)))
     }
   }
 
-  skips_other_screens(rest + [name], between, name)
+  skips_other_screens(rest + [destination], between, destination)
 }
 
-proof fn skips_other_screens(stack: [Int], others: [Int], name: Int) {
-  require not others.has(name)
-  claim down_to(stack + others, name) == down_to(stack, name)
+proof fn skips_other_screens(stack: [Int], others: [Int], destination: Int) {
+  require not others.has(destination)
+  claim down_to(stack + others, destination) == down_to(stack, destination)
 }
 
 // With no such screen beneath, going back misses, and nothing is removed or delivered.
@@ -173,15 +182,15 @@ pub proof fn a_miss_changes_nothing(
   app: App,
   rest: [Int],
   top: Int,
-  name: ScreenId,
+  destination: ScreenId,
   outcome: Text,
 ) {
-  require not rest.has(name)
-  claim miss_during(app, rest + [top], :back_to(name, outcome)) == (top, name)
-  claim perform(app, rest + [top], :back_to(name, outcome)) == rest + [top]
+  require not rest.has(destination)
+  claim miss_during(app, rest + [top], :back_to(destination, outcome)) == (top, destination)
+  claim perform(app, rest + [top], :back_to(destination, outcome)) == rest + [top]
   claim every screen: Int {
     every given: Text {
-      not delivers(app, rest + [top], :back_to(name, outcome), screen, given)
+      not delivers(app, rest + [top], :back_to(destination, outcome), screen, given)
     }
   }
 }

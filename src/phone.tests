@@ -9,22 +9,22 @@ pub data Phone { stack: List<Int>, result: Text? = none, went_home: Bool = false
 pub type Event =
   | pushed(from: Int, target: Int)
   | received(screen: Int, result: Text)
-  | missed(screen: Int, name: Int, result: Text)
+  | missed(screen: Int, destination: Int, result: Text)
 
 pub fn Phone.tap(edit self, app: App, label: Str) -> List<Event> {
   var events = List<Event>()
   top = @stack.last() else panic("the app has closed")
   var action = app.screens[top].taps.get(label) else panic("the screen has no such tap")
-  while action is :back(result) | :back_to(_, result) {
+  while action is :return_with(result) | :back_to(_, result) {
     leaving = @stack.pop() else panic("some screen is acting")
-    if action is :back_to(name, _) {
-      if not @stack.has(name) {
+    if action is :back_to(destination, _) {
+      if not @stack.has(destination) {
         @stack.push(leaving)
-        events.push(:missed(leaving, name, result))
+        events.push(:missed(leaving, destination, result))
         return events
       }
 
-      while @stack.last() != name { _ = @stack.pop() }
+      while @stack.last() != destination { _ = @stack.pop() }
     }
 
     revealed = @stack.last() else {
@@ -46,7 +46,7 @@ pub fn Phone.tap(edit self, app: App, label: Str) -> List<Event> {
       @stack = [app.home]
       @went_home = true
     }
-    :back(_) | :back_to(_, _) => panic("the loop took every way back")
+    :return_with(_) | :back_to(_, _) => panic("the loop took every way back")
   }
 
   events
@@ -102,8 +102,8 @@ pub fn ways_back(app: App, screen: Int) -> Map<(Int, Text), Int> {
   var explored = explore(app, screen, ample_depth), taps_to = Map<(Int, Text), Int>()
   explored.retain((phone, _) => not phone.went_home)
   for event, tap_count in events_from(app, explored) {
-    :missed(_, name, result) = event else continue
-    edit fewest = taps_to.get_or_insert((name, result), tap_count)
+    :missed(_, destination, result) = event else continue
+    edit fewest = taps_to.get_or_insert((destination, result), tap_count)
     fewest = min(fewest, tap_count)
   }
 

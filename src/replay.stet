@@ -18,7 +18,7 @@ spec fn is_justified(app: App, moves: [Move], id: Int) -> Bool {
       and moves[first].screen == move.screen
       and moves[first].action is :push(opened)
       and opened == moves[second].screen
-      and moves[second].action is :back(outcome) | :back_to(_, outcome)
+      and moves[second].action is :return_with(outcome) | :back_to(_, outcome)
       and not goes_past(moves[second].action, move.screen)
       and handler(app, move.screen, outcome) == move.action
     :relayed(first, second) => first < id
@@ -26,14 +26,14 @@ spec fn is_justified(app: App, moves: [Move], id: Int) -> Bool {
       and moves[first].screen == move.screen
       and moves[first].action is :push(opened) | :replace(opened)
       and opened == moves[second].screen
-      and moves[second].action is :back(_) | :back_to(_, _)
+      and moves[second].action is :return_with(_) | :back_to(_, _)
       and (moves[first].action is :replace(_) or goes_past(moves[second].action, move.screen))
       and moves[second].action == move.action
   }
 }
 
 spec fn goes_past(action: Action, screen: Int) -> Bool {
-  action is :back_to(name, _) and name != screen
+  action is :back_to(destination, _) and destination != screen
 }
 
 pub spec fn all_justified(app: App, moves: [Move]) -> Bool {
@@ -61,7 +61,7 @@ fn check_move(app: App, moves: [Move], id: MoveId) -> Bool {
       if first >= id or second >= id or moves[first].screen != move.screen { return false }
       (:push(opened) | :replace(opened)) = moves[first].action else return false
       exit = moves[second].action
-      (:back(outcome) | :back_to(_, outcome)) = exit else return false
+      (:return_with(outcome) | :back_to(_, outcome)) = exit else return false
       if opened != moves[second].screen { return false }
       if moves[first].is_revealed_by(exit) {
         move.recipe is :nested(_, _) and screen.handlers.get(outcome) == move.action
@@ -78,7 +78,7 @@ pub spec fn followed(app: App, moves: [Move], from: Int, route: [MoveId]) -> [In
   stack = followed(app, moves, from, route[..route.size - 1])
   if id >= moves.size
       or stack.last() != moves[id].screen
-      or moves[id].action is :back(_) | :back_to(_, _) {
+      or moves[id].action is :return_with(_) | :back_to(_, _) {
     return []
   }
 
@@ -95,7 +95,7 @@ pub fn follow(app: App, moves: [Move], from: ScreenId, route: [MoveId]) -> List<
       :push(screen) => stack.push(screen)
       :replace(screen) => stack[stack.size - 1] = screen
       :home => stack = [app.home]
-      :back(_) | :back_to(_, _) => panic("a route only leads onward")
+      :return_with(_) | :back_to(_, _) => panic("a route only leads onward")
     }
   }
 
@@ -123,16 +123,23 @@ pub proof fn route_works(app: App, moves: [Move], from: Int, route: [MoveId], be
 }
 
 // A route's taps and then a move's end in the miss, if the move is the top screen's own and goes
-// back to a name that isn't beneath it.
-pub proof fn route_ends_in_miss(app: App, moves: [Move], route: [MoveId], last: MoveId, name: Int) {
+// back to a screen that isn't beneath it.
+pub proof fn route_ends_in_miss(
+  app: App,
+  moves: [Move],
+  route: [MoveId],
+  last: MoveId,
+  destination: Int,
+) {
   spec stack = followed(app, moves, app.start, route)
 
   require all_justified(app, moves), last < moves.size, stack.last() == moves[last].screen
   require moves[last].recipe is not :relayed(_, _)
-  require moves[last].action is :back_to(wanted, _) and wanted == name
-  require not stack[..stack.size - 1].has(name)
+  require moves[last].action is :back_to(wanted, _) and wanted == destination
+  require not stack[..stack.size - 1].has(destination)
 
-  claim last_miss(app, [app.start], route_taps(moves, route + [last])) == (moves[last].screen, name)
+  claim last_miss(app, [app.start], route_taps(moves, route + [last]))
+    == (moves[last].screen, destination)
 
   route_works(app, moves, app.start, route, [])
   move_works(app, moves, last, stack[..stack.size - 1])
@@ -157,11 +164,11 @@ pub proof fn move_shows_its_target(app: App, moves: [Move], id: MoveId, target: 
 }
 
 // A move's taps perform its action whatever is beneath its screen, and their last one misses just
-// as that action would. Only a relayed `back to` needs its name to be there.
+// as that action would. Only a relayed `back to` needs its destination to be there.
 proof fn move_works(app: App, moves: [Move], id: Int, beneath: [Int]) {
   require all_justified(app, moves), 0 <= id < moves.size
-  require if moves[id].recipe is :relayed(_, _) and moves[id].action is :back_to(name, _) {
-    beneath.has(name)
+  require if moves[id].recipe is :relayed(_, _) and moves[id].action is :back_to(destination, _) {
+    beneath.has(destination)
   }
 
   spec stack = beneath + [moves[id].screen]

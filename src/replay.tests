@@ -26,7 +26,7 @@ test "the check rejects a move that's built from itself" {
   app = description.parse("screen A 1 KB\ntap stay -> replace A")
   moves = [
     Move { screen: 0, action: :replace(0), recipe: :tap("stay"), tap_count: 1 },
-    Move { screen: 0, action: :back(""), recipe: :relayed(0, 1), tap_count: 2 },
+    Move { screen: 0, action: :return_with(""), recipe: :relayed(0, 1), tap_count: 2 },
   ]
   expect check_moves(app, moves[..1]) and not check_moves(app, moves)
 }

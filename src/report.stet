@@ -43,8 +43,8 @@ pub fn write(app: App, analysis: Analysis) -> Text {
     sections.push(section("How each nested flow can return:", flows))
   }
 
-  unused = unused_lines(app, analysis)
-  if not unused.is_empty() { sections.push(section("Not counted:", unused)) }
+  not_counted = not_counted_lines(app, analysis)
+  if not not_counted.is_empty() { sections.push(section("Not counted:", not_counted)) }
   sections.map(each => each.text()).join("\n")
 }
 
@@ -95,7 +95,7 @@ fn describe_loop(app: App, moves: [Move], found: Loop, numbers: Map<MoveId, Int>
 }
 
 fn describe_miss(app: App, moves: [Move], miss: Miss, numbers: Map<MoveId, Int>) -> Section {
-  what = "{app.screens[miss.screen].name} misses {app.screens[miss.name].name}"
+  what = "{app.screens[miss.screen].name} misses {app.screens[miss.destination].name}"
   section("{what} after these taps from launch:", tap_lines(app, moves, miss.steps, numbers))
 }
 
@@ -149,9 +149,9 @@ fn flow_lines(app: App, survey: Survey) -> List<Text> {
       lines.push("{flow} never returns")
     }
 
-    for (name, result) in summary.goes_back.keys().sorted() {
+    for (destination, result) in summary.goes_back.keys().sorted() {
       ending = if result.is_empty() { "" } else { " with {result}" }
-      lines.push("{flow} goes back to {app.screens[name].name}{ending}")
+      lines.push("{flow} goes back to {app.screens[destination].name}{ending}")
     }
   }
 
@@ -164,9 +164,9 @@ fn describe_results(results: [Result]) -> Text {
 
 // A misspelled result, a forgotten tap or a miss hides screens from the peak, so say what was left
 // out.
-fn unused_lines(app: App, analysis: Analysis) -> List<Text> {
+fn not_counted_lines(app: App, analysis: Analysis) -> List<Text> {
   survey = analysis.survey
-  missable = analysis.miss.map(_ => misses.names_by_screen(app, survey))
+  missable = analysis.miss.map(_ => misses.destinations_by_screen(app, survey))
   var lines = List<Text>()
   for id, screen in app.screens {
     if not analysis.is_shown[id] {
@@ -178,9 +178,9 @@ fn unused_lines(app: App, analysis: Analysis) -> List<Text> {
       lines.push("{screen.name} never receives {result}")
     }
 
-    if missable is some(names) {
-      for name in names[id] {
-        lines.push("{screen.name} can miss {app.screens[name].name}")
+    if missable is some(destinations) {
+      for destination in destinations[id] {
+        lines.push("{screen.name} can miss {app.screens[destination].name}")
       }
     }
   }

@@ -40,9 +40,10 @@ fn follow_steps(edit phone: Phone, app: App, report: Str, title: Str) -> List<Ev
 fn check_miss(app: App, report: Str) -> Bool {
   title = report.lines().first_where(line => line.contains(" misses ")) else return false
   var phone = Phone { stack: [app.start] }
-  expect follow_steps(edit phone, app, report, title).last() is some(:missed(screen, name, _))
+  expect follow_steps(edit phone, app, report, title).last()
+      is some(:missed(screen, destination, _))
     and title
-      == "{app.screens[screen].name} misses {app.screens[name].name} after these taps from launch:"
+      == "{app.screens[screen].name} misses {app.screens[destination].name} after these taps from launch:"
   true
 }
 
@@ -330,49 +331,49 @@ fn flow_on_phone(app: App, screen: Int) -> List<Text> {
 
   var endings = List<Text>()
   if not results.is_empty() { endings.push("returns {results.keys().sorted().join(", ")}") }
-  for (name, result) in ways_back(app, screen).keys().sorted() {
-    endings.push("goes back to {app.screens[name].name} with {result}".trim_suffix(" with "))
+  for (destination, result) in ways_back(app, screen).keys().sorted() {
+    endings.push("goes back to {app.screens[destination].name} with {result}".trim_suffix(" with "))
   }
 
   if endings.is_empty() { endings.push("never returns") }
   endings.map(ending => "{app.screens[screen].name} {ending}")
 }
 
-fn check_flows_and_unused(app: App) {
+fn check_flows_and_not_counted(app: App) {
   explored = explore(app, app.start, ample_depth)
   events = events_from(app, explored)
-  var flows = List<Text>(), unused = List<Text>()
+  var flows = List<Text>(), not_counted = List<Text>()
   for id, screen in app.screens {
     if events.any((event, _) => event is :pushed(_, target) and target == id) {
       flows.append(flow_on_phone(app, id))
     }
 
     if not explored.any((phone, _) => phone.stack.last() == id) {
-      unused.push("{screen.name} is never shown")
+      not_counted.push("{screen.name} is never shown")
       continue
     }
 
     for result, _ in screen.handlers {
       if not events.has(:received(id, result)) {
-        unused.push("{screen.name} never receives {result}")
+        not_counted.push("{screen.name} never receives {result}")
       }
     }
 
-    for name, other in app.screens {
-      if events.any((event, _) => event is :missed(by, to, _) and by == id and to == name) {
-        unused.push("{screen.name} can miss {other.name}")
+    for destination, other in app.screens {
+      if events.any((event, _) => event is :missed(by, to, _) and by == id and to == destination) {
+        not_counted.push("{screen.name} can miss {other.name}")
       }
     }
   }
 
   report = report_on(app)
   expect lines_under(report, "How each nested flow can return:") == flows
-  expect lines_under(report, "Not counted:") == unused
+  expect lines_under(report, "Not counted:") == not_counted
 }
 
 test "the printed flows, and what isn't counted, are just what a phone finds" {
   shape = each(Shape.all)
-  for seed in 0..2000 { check_flows_and_unused(sample_app(shape, seed)) }
+  for seed in 0..2000 { check_flows_and_not_counted(sample_app(shape, seed)) }
 }
 
 test "a flow is listed only if a push that can happen opens it" {

@@ -13,8 +13,8 @@ part proofs/respellings
 // The same action, except that a `return` or a `back to` may have another result.
 spec fn is_alike(written: Action, meant: Action) -> Bool {
   written == meant
-    or (written is :back(_) and meant is :back(_))
-    or (written is :back_to(name, _) and meant is :back_to(same, _) and name == same)
+    or (written is :return_with(_) and meant is :return_with(_))
+    or (written is :back_to(destination, _) and meant is :back_to(same, _) and destination == same)
 }
 
 // Each tap and each `on` does what one was written to do, whatever result the `on` now waits for.
@@ -39,27 +39,27 @@ spec fn is_respelling(written: App, meant: App) -> Bool {
     }
 }
 
-pub spec fn never_exceed(app: App, limit: Int) -> Bool {
+pub spec fn no_spelling_exceeds(app: App, limit: Int) -> Bool {
   every meant: App {
     if is_respelling(app, meant) { is_never_exceeded(meant, limit) }
   }
 }
 
-spec fn never_misses(app: App) -> Bool {
+spec fn never_misses_as_written(app: App) -> Bool {
   every taps: Taps { last_miss(app, [app.start], taps.labels) is none }
 }
 
 // No taps cause a miss, in the app as it's written or however it's respelled.
-pub spec fn never_miss(app: App) -> Bool {
-  never_misses(app) and every meant: App {
-    if is_respelling(app, meant) { never_misses(meant) }
+pub spec fn no_spelling_misses(app: App) -> Bool {
+  never_misses_as_written(app) and every meant: App {
+    if is_respelling(app, meant) { never_misses_as_written(meant) }
   }
 }
 
 // Of the summaries, this reads only where each flow goes back to. Those screens have to be beneath
 // it.
 pub fn check(app: App, evidence: Evidence, limit: Int) -> Bool {
-  claim if result { never_exceed(app, limit) and never_miss(app) }
+  claim if result { no_spelling_exceeds(app, limit) and no_spelling_misses(app) }
 
   count = app.screens.size
   if evidence.beneath.size != count or evidence.summaries.size != count { return false }
@@ -69,7 +69,9 @@ pub fn check(app: App, evidence: Evidence, limit: Int) -> Bool {
   }
 
   prove every meant: App {
-    if is_respelling(app, meant) { is_never_exceeded(meant, limit) and never_misses(meant) }
+    if is_respelling(app, meant) {
+      is_never_exceeded(meant, limit) and never_misses_as_written(meant)
+    }
   } by {
     respelling_is_within(app, meant, evidence, limit)
   }
@@ -100,8 +102,8 @@ fn check_action(app: App, evidence: Evidence, screen: ScreenId, most: Int, actio
     :replace(target) => allows(evidence, target, most)
       and evidence.summaries[target].goes_back.all((exit, _) => goes_back.has(exit))
     :home => allows_alone(evidence, app.home)
-    :back(_) => true
-    :back_to(name, outcome) => goes_back.has((name, outcome))
+    :return_with(_) => true
+    :back_to(destination, outcome) => goes_back.has((destination, outcome))
   }
 }
 

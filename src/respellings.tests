@@ -15,7 +15,7 @@ const text = """
 
 const beneath: List<Int?> = [0, 1, 1, 2]
 
-test "the check rejects evidence that leaves out a name, even one that only an `on` goes back to" {
+test "the check rejects evidence that leaves out a screen that only an `on` goes back to" {
   app = description.parse(text)
   var summaries = summarize(description.parse(text.replace("on ok", "tap ok"))).by_screen
   expect check(app, Evidence { summaries, beneath }, 3)

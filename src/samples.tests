@@ -38,12 +38,15 @@ fn maybe_back_to(
   from: ScreenId,
   action: Action,
 ) -> Action {
-  :back(result) = action else return action
+  :return_with(result) = action else return action
   if rng.below(3) > 0 { return action }
   if rng.below(6) == 0 { return :back_to(rng.below(openers.size), result) }
-  var name = from
-  for _ in 0..rng.between(1, 3) { name = rng.choice(openers[name]) else name }
-  :back_to(name, result)
+  var destination = from
+  for _ in 0..rng.between(1, 3) {
+    destination = rng.choice(openers[destination]) else destination
+  }
+
+  :back_to(destination, result)
 }
 
 // An app of up to five screens. Most pushes lead to a later screen, or nearly every app would loop.
@@ -70,7 +73,7 @@ fn random_action(edit rng: random.Rng, from: Int, count: Int) -> Action {
     6 => :push(rng.below(count))
     7..=9 => :replace(rng.below(count))
     10 => :home
-    else => :back(["yes", "yes", "no", "no", ""][rng.below(5)])
+    else => :return_with(["yes", "yes", "no", "no", ""][rng.below(5)])
   }
 }
 
@@ -127,7 +130,7 @@ fn dialog_action(edit rng: random.Rng, from: Int) -> Action {
   match rng.below(6) {
     0..=1 if from < last => :push(rng.between(from + 1, last))
     2..=3 if from < last => :replace(rng.between(from + 1, min(from + 2, last)))
-    else => :back(results[rng.below(results.size)])
+    else => :return_with(results[rng.below(results.size)])
   }
 }
 
@@ -161,7 +164,7 @@ fn nearby_action(edit rng: random.Rng, ids: [ScreenId], rank: Int) -> Action {
     (40..=59, some(target)) => :replace(target)
     (60..=61, _) => :replace(earlier)
     (62..=64, _) => :home
-    else => :back(results[rng.below(results.size)])
+    else => :return_with(results[rng.below(results.size)])
   }
 }
 
@@ -182,7 +185,7 @@ pub fn without_misses(take app: App) -> App {
 }
 
 fn can_miss(events: Map<Event, Int>, screen: Int, action: Action) -> Bool {
-  action is :back_to(name, result) and events.has(:missed(screen, name, result))
+  action is :back_to(destination, result) and events.has(:missed(screen, destination, result))
 }
 
 // The same app, without each `on` that a phone can't fire.
@@ -214,8 +217,8 @@ fn renumber_action(kept: [Int], action: Action) -> Action {
   match action {
     :push(target) => :push(renumber(kept, target))
     :replace(target) => :replace(renumber(kept, target))
-    :back_to(name, result) => :back_to(renumber(kept, name), result)
-    :back(_) | :home => action
+    :back_to(destination, result) => :back_to(renumber(kept, destination), result)
+    :return_with(_) | :home => action
   }
 }
 

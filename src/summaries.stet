@@ -17,8 +17,8 @@ pub data Summaries { moves: List<Move>, by_screen: List<Summary> }
 
 pub fn Summary.can(self, action: Action) -> Bool {
   match action {
-    :back(result) => @returns.has(result)
-    :back_to(name, result) => @goes_back.has((name, result))
+    :return_with(result) => @returns.has(result)
+    :back_to(destination, result) => @goes_back.has((destination, result))
     else => @onward.has(action)
   }
 }
@@ -29,7 +29,8 @@ fn Summary.results_for(self, screen: ScreenId) -> List<Result> {
     if @goes_back.has((screen, outcome)) { result.has(outcome) }
   }
 
-  @goes_back.keys().filter_map(((name, outcome)) => if name == screen { outcome } else { none })
+  @goes_back.keys()
+    .filter_map(((destination, outcome)) => if destination == screen { outcome } else { none })
 }
 
 // Whether the summaries have a screen open some flow that comes back to it with this result.
@@ -96,13 +97,13 @@ pub fn summarize(app: App) -> Summaries {
     id = moves.size
     edit summary = by_screen[move.screen]
     match move.action {
-      :back(result) => summary.returns[result] = id
-      :back_to(name, result) => summary.goes_back[(name, result)] = id
+      :return_with(result) => summary.returns[result] = id
+      :back_to(destination, result) => summary.goes_back[(destination, result)] = id
       else => summary.onward[move.action] = id
     }
 
     pairs: List<(MoveId, MoveId)> = match move.action {
-      :back(_) | :back_to(_, _) => openers[move.screen].map(opener => (opener, id))
+      :return_with(_) | :back_to(_, _) => openers[move.screen].map(opener => (opener, id))
       :push(target) | :replace(target) => {
         openers[target].push(id)
         var exits: List<(MoveId, MoveId)> =
@@ -129,7 +130,7 @@ fn join(app: App, moves: [Move], opener: MoveId, closer: MoveId) -> Move? {
   screen = moves[opener].screen
   tap_count = add_counts(moves[opener].tap_count, moves[closer].tap_count)
   exit = moves[closer].action
-  (:back(result) | :back_to(_, result)) = exit else panic("a closer returns or goes back")
+  (:return_with(result) | :back_to(_, result)) = exit else panic("a closer returns or goes back")
   if not moves[opener].is_revealed_by(exit) {
     return Move { screen, action: exit, recipe: :relayed(opener, closer), tap_count }
   }

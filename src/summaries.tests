@@ -56,8 +56,8 @@ fn check_against_phone(app: App) {
 
     on_phone = ways_back(app, screen)
     expect summary.goes_back.size == on_phone.size
-    for (name, result), id in summary.goes_back {
-      expect on_phone.get((name, result)) == summaries.moves[id].tap_count
+    for (destination, result), id in summary.goes_back {
+      expect on_phone.get((destination, result)) == summaries.moves[id].tap_count
     }
 
     for phone, tap_count in explore(app, screen, ample_depth) {

@@ -60,8 +60,8 @@ fn any_action(edit rng: random.Rng, screen_count: Int) -> Action {
   match rng.below(7) {
     0 => :push(rng.below(screen_count))
     1 => :replace(rng.below(screen_count))
-    2 => :back(words[rng.below(words.size)])
-    3 => :back("")
+    2 => :return_with(words[rng.below(words.size)])
+    3 => :return_with("")
     4 => :back_to(rng.below(screen_count), words[rng.below(words.size)])
     5 => :back_to(rng.below(screen_count), "")
     else => :home
@@ -109,7 +109,7 @@ fn trigger(edit rng: random.Rng, app: App, keyword: Str, cause: Str, action: Act
   effect = match action {
     :push(target) => spaced(edit rng, ["push", app.screens[target].name])
     :replace(target) => spaced(edit rng, ["replace", app.screens[target].name])
-    :back(result) => spaced(edit rng, ["return", result])
+    :return_with(result) => spaced(edit rng, ["return", result])
     :back_to(target, result) => {
       with_word = if result.is_empty() { "" } else { "with" }
       spaced(edit rng, ["back", "to", app.screens[target].name, with_word, result])

@@ -16,8 +16,8 @@ spec fn is_listed(evidence: Evidence, screen: Int, action: Action) -> Bool {
   if not 0 <= screen < evidence.summaries.size { return false }
   summary = evidence.summaries[screen]
   match action {
-    :back(outcome) => summary.returns.has(outcome)
-    :back_to(name, outcome) => summary.goes_back.has((name, outcome))
+    :return_with(outcome) => summary.returns.has(outcome)
+    :back_to(destination, outcome) => summary.goes_back.has((destination, outcome))
     else => summary.onward.has(action)
   }
 }
@@ -69,7 +69,7 @@ spec fn covers_action(
     :replace(target) =>
       is_allowed(evidence, limit, target, most) and inherits(evidence, screen, target)
     :home => is_allowed(evidence, limit, app.home, 0)
-    :back(_) | :back_to(_, _) => true
+    :return_with(_) | :back_to(_, _) => true
   }
 }
 
@@ -109,7 +109,7 @@ proof fn revealed_screen_is_ready(
   require covers_stack(app, evidence, limit, stack)
   require not stack.is_empty(), is_listed(evidence, stack[stack.size - 1], action)
   claim covers_stack(app, evidence, limit, uncovered(stack, action))
-  claim if action is :back(outcome) | :back_to(_, outcome)
+  claim if action is :return_with(outcome) | :back_to(_, outcome)
       and uncovered(stack, action).last() is some(revealed) {
     is_ready_for(app, evidence, revealed, outcome)
   }
@@ -117,7 +117,7 @@ proof fn revealed_screen_is_ready(
   decreases stack.size
 
   rest = stack[..stack.size - 1]
-  if action is :back_to(name, _) and rest.last() is some(next) and next != name {
+  if action is :back_to(destination, _) and rest.last() is some(next) and next != destination {
     revealed_screen_is_ready(app, evidence, limit, rest, action)
   }
 }
@@ -137,7 +137,7 @@ proof fn action_stays_covered(
   top = stack[stack.size - 1]
   most = evidence.beneath[top] else return
   prove covers_action(app, evidence, limit, top, most, action)
-  if action is :back(outcome) | :back_to(_, outcome) {
+  if action is :return_with(outcome) | :back_to(_, outcome) {
     revealed_screen_is_ready(app, evidence, limit, stack, action)
     left = uncovered(stack, action)
     revealed = left.last() else return
@@ -186,7 +186,7 @@ proof fn action_delivers_what_is_listed(
 
   decreases stack.size
 
-  (:back(returned) | :back_to(_, returned)) = action else return
+  (:return_with(returned) | :back_to(_, returned)) = action else return
   revealed_screen_is_ready(app, evidence, limit, stack, action)
   left = uncovered(stack, action)
   revealed = left.last() else return

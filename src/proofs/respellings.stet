@@ -9,14 +9,15 @@ spec fn is_allowed(evidence: Evidence, screen: Int, kilobytes: Int) -> Bool {
     and kilobytes <= most
 }
 
-// Whether the evidence says that `name` has to be beneath the screen.
-spec fn needs(evidence: Evidence, screen: Int, name: Int) -> Bool {
+// Whether the evidence says that `destination` has to be beneath the screen.
+spec fn needs(evidence: Evidence, screen: Int, destination: Int) -> Bool {
   0 <= screen < evidence.summaries.size
-    and any exit, _ in evidence.summaries[screen].goes_back { exit.0 == name }
+    and any exit, _ in evidence.summaries[screen].goes_back { exit.0 == destination }
 }
 
 spec fn is_allowed_alone(evidence: Evidence, screen: Int) -> Bool {
-  is_allowed(evidence, screen, 0) and every name: Int { not needs(evidence, screen, name) }
+  is_allowed(evidence, screen, 0)
+    and every destination: Int { not needs(evidence, screen, destination) }
 }
 
 spec fn covers_action(
@@ -27,15 +28,18 @@ spec fn covers_action(
   action: Action,
 ) -> Bool {
   match action {
-    :push(target) => is_allowed(evidence, target, most + cost(app, screen)) and every name: Int {
-      if needs(evidence, target, name) { name == screen or needs(evidence, screen, name) }
-    }
-    :replace(target) => is_allowed(evidence, target, most) and every name: Int {
-      if needs(evidence, target, name) { needs(evidence, screen, name) }
+    :push(target) => is_allowed(evidence, target, most + cost(app, screen))
+      and every destination: Int {
+        if needs(evidence, target, destination) {
+          destination == screen or needs(evidence, screen, destination)
+        }
+      }
+    :replace(target) => is_allowed(evidence, target, most) and every destination: Int {
+      if needs(evidence, target, destination) { needs(evidence, screen, destination) }
     }
     :home => is_allowed_alone(evidence, app.home)
-    :back(_) => true
-    :back_to(name, _) => needs(evidence, screen, name)
+    :return_with(_) => true
+    :back_to(destination, _) => needs(evidence, screen, destination)
   }
 }
 
@@ -60,14 +64,14 @@ spec fn covers_stack(app: App, evidence: Evidence, stack: [Int]) -> Bool {
   rest = stack[..stack.size - 1]
   covers_stack(app, evidence, rest)
     and is_allowed(evidence, top, weight(app, rest))
-    and every name: Int {
-      if needs(evidence, top, name) { rest.has(name) }
+    and every destination: Int {
+      if needs(evidence, top, destination) { rest.has(destination) }
     }
 }
 
 proof fn respelling_is_within(app: App, meant: App, evidence: Evidence, limit: Int) {
   require covers_app(app, evidence, limit), is_respelling(app, meant)
-  claim is_never_exceeded(meant, limit) and never_misses(meant)
+  claim is_never_exceeded(meant, limit) and never_misses_as_written(meant)
 
   // The same evidence serves for the app that was meant.
   prove covers_app(meant, evidence, limit)
@@ -77,7 +81,7 @@ proof fn respelling_is_within(app: App, meant: App, evidence: Evidence, limit: I
 
 proof fn covered_app_is_within(app: App, evidence: Evidence, limit: Int) {
   require covers_app(app, evidence, limit)
-  claim is_never_exceeded(app, limit) and never_misses(app)
+  claim is_never_exceeded(app, limit) and never_misses_as_written(app)
 
   prove every taps: Taps {
     weight(app, after_taps(app, [app.start], taps.labels)) <= limit
@@ -87,13 +91,13 @@ proof fn covered_app_is_within(app: App, evidence: Evidence, limit: Int) {
   }
 }
 
-proof fn lower_stack_is_covered(app: App, evidence: Evidence, stack: [Int], name: Int) {
+proof fn lower_stack_is_covered(app: App, evidence: Evidence, stack: [Int], destination: Int) {
   require covers_stack(app, evidence, stack)
-  claim covers_stack(app, evidence, down_to(stack, name))
+  claim covers_stack(app, evidence, down_to(stack, destination))
   decreases stack.size
 
   if not stack.is_empty() {
-    lower_stack_is_covered(app, evidence, stack[..stack.size - 1], name)
+    lower_stack_is_covered(app, evidence, stack[..stack.size - 1], destination)
   }
 }
 
@@ -112,9 +116,9 @@ proof fn action_stays_covered(
   claim miss_during(app, stack, action) is none
   decreases stack.size
 
-  (:back(outcome) | :back_to(_, outcome)) = action else return
-  if action is :back_to(name, _) {
-    lower_stack_is_covered(app, evidence, stack[..stack.size - 1], name)
+  (:return_with(outcome) | :back_to(_, outcome)) = action else return
+  if action is :back_to(destination, _) {
+    lower_stack_is_covered(app, evidence, stack[..stack.size - 1], destination)
   }
 
   left = uncovered(stack, action)
