@@ -4,7 +4,8 @@ import ./format {
   Line, after_first_word, cause, effect, first_word, given, given_on, is_named, spells,
 }
 import ./memory
-import ./spellings { Sighting, Spellings, spell_out }
+import ./lookalikes { Sighting, Spellings }
+import ./characters { escape_all_but_ascii, escape_hidden, has_hidden }
 
 part proofs/description
 
@@ -25,20 +26,20 @@ pub type Problem =
   | unknown_screen(Text)
   | outside_screen
   | repeated(Text)
-  | invisible(Text)
+  | nothing_to_see(Text)
   | lookalike(Text, Sighting)
   | no_screens
 
 pub fn Mistake.message(self) -> Text {
-  claim not spellings.has_hidden(result)
+  claim not has_hidden(result)
 
   var text = @problem.describe()
-  is_spelled_out = @problem is :invisible(_) | :lookalike(_, _)
-  if spellings.has_hidden(@code) and not is_spelled_out {
+  is_escaped_already = @problem is :nothing_to_see(_) | :lookalike(_, _)
+  if has_hidden(@code) and not is_escaped_already {
     text.add("; the line reads \"{@code.trim_chars(plain_blanks)}\"")
   }
 
-  spellings.number_hidden(text)
+  escape_hidden(text)
 }
 
 // `trim` would also drop a form feed, which is hidden and has to be shown.
@@ -57,10 +58,10 @@ fn Problem.describe(self) -> Text {
     :unknown_screen(name) => "there is no screen named \"{name}\""
     :outside_screen => "an action has to come after its screen"
     :repeated(what) => "\"{what}\" is given twice"
-    :invisible(word) => "\"{spell_out(word)}\" has no character that can be seen"
+    :nothing_to_see(word) => "\"{escape_all_but_ascii(word)}\" has no character that can be seen"
     :lookalike(word, first) => {
-      other = "\"{spell_out(first.word)}\" on line {first.line}"
-      "\"{spell_out(word)}\" looks like {other}, but is spelled differently"
+      other = "\"{escape_all_but_ascii(first.word)}\" on line {first.line}"
+      "\"{escape_all_but_ascii(word)}\" looks like {other}, but is spelled differently"
     }
     :no_screens => "there are no screens"
   }
@@ -261,7 +262,7 @@ fn Draft.add_handler(edit self, text: Str, line: Int) {
 
 // A result that only looked like its `on` would never arrive, which could hide a loop.
 fn check_spelling(edit seen: Spellings, word: Str, line: Int) {
-  if spellings.is_invisible(word) { fail Problem.invisible(word) }
+  if lookalikes.has_nothing_to_see(word) { fail Problem.nothing_to_see(word) }
   if seen.add(word, line) is some(earlier) { fail Problem.lookalike(word, earlier) }
 }
 

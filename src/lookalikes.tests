@@ -2,7 +2,6 @@
 // hand, and owe nothing to the reader's idea of what can be seen.
 import random
 import ./description { Mistake, parse }
-import ./spellings { Sighting }
 
 // Each row is one word, with its accents typed in different ways.
 const words: List<List<Text>> = [

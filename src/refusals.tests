@@ -53,7 +53,7 @@ fn check_planted(seed: Int) -> Bool {
     message = e.message()
     expect message == by_number(message)
     code = lines[e.line - 1].cut('#').0.trim_chars(ascii_set(" \t"))
-    shows_line = code != by_number(code) and e.problem is not :lookalike(_, _) | :invisible(_)
+    shows_line = code != by_number(code) and e.problem is not :lookalike(_, _) | :nothing_to_see(_)
     (_, ending) = message.cut_text("; the line reads ")
     if shows_line { expect ending == "\"{by_number(code)}\"" } else { expect ending is none }
     return shows_line
