@@ -1,7 +1,8 @@
 // Descriptions that spell one word in two ways which look the same. The disguises are listed by
 // hand, and owe nothing to the reader's idea of what can be seen.
 import random
-import ./description { Mistake, parse }
+import ./description { parse }
+import ./mistakes { Mistake }
 
 // Each row is one word, with its accents typed in different ways.
 const words: List<List<Text>> = [
