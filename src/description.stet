@@ -1,17 +1,15 @@
 // Reads the text that describes an app. README.md gives the format.
 import ./app { Action, App, Screen, ScreenId }
+import ./blame
 import ./format {
   Line, after_first_word, cause, effect, first_word, given, given_on, is_named, spells,
 }
-import ./lookalikes { Sighting, Spellings }
+import ./lookalikes { Spellings }
 import ./memory
 import ./mistakes { Mistake, Problem }
+import ./statements { Statement, as_line, as_lines, split_first_word, unify_line_ends }
 
 part proofs/description
-
-// A line, split at its comment, with its code split again after the first word. A blank one has an
-// empty keyword.
-type Statement { code: Str, keyword: Str, rest: Str, comment: Str }
 
 // What has been read so far. `ids` is complete from the start, since an action may name a screen
 // that comes later.
@@ -40,7 +38,7 @@ pub fn parse(text: Str) -> App {
   claim if succeeds { format.describes(format.lines_of(text), result) }
 
   plain = unify_line_ends(text)
-  statements = plain.lines().map(line => split_statement(line))
+  statements = plain.lines().map(line => Statement(line))
   prove if statements.size > 0 { as_lines(statements) == format.lines_of(text) }
   assemble(statements)
 }
@@ -56,7 +54,7 @@ fn assemble(statements: [Statement]) -> App {
     invariant identical(draft.ids, ids) and has_read(draft, lines[..index])
 
     spec before = draft
-    draft.add(statement, index + 1) catch problem { fail diagnose(statements, index, problem) }
+    draft.add(statement, index + 1) catch problem { fail blame.find(statements, index, problem) }
     proof one_more_line(before, draft, lines, index)
   }
 
@@ -68,65 +66,7 @@ fn assemble(statements: [Statement]) -> App {
   app
 }
 
-// A screen may only seem to be missing, so look for the mistake that hides it.
-fn diagnose(statements: [Statement], index: Int, problem: Problem) -> Mistake {
-  :unknown_screen(name) = problem else return blame(statements, index, problem)
-  if screen_names(statements).find(name) is some(screen) {
-    return blame(statements, index, :lookalike(name, screen))
-  }
-
-  for later in index + 1..statements.size {
-    statement = statements[later]
-    if statement.keyword is "" | "screen" | "tap" | "on" | "start" | "home" { continue }
-    if statement.has_break_in_comment() { return blame(statements, later, :break_in_comment) }
-    return blame(statements, later, :unknown_statement(statement.keyword))
-  }
-
-  blame(statements, index, problem)
-}
-
-fn blame(statements: [Statement], index: Int, problem: Problem) -> Mistake {
-  Mistake { line: index + 1, problem, code: statements[index].code }
-}
-
-fn screen_names(statements: [Statement]) -> Spellings {
-  var names = Spellings()
-  for index, statement in statements {
-    if statement.keyword != "screen" { continue }
-    (name, _) = split_first_word(statement.rest)
-    if not name.is_empty() { _ = names.add(name, index + 1) }
-  }
-
-  names
-}
-
-// A lone CR has to end a line too, or a comment could swallow the statements after it.
-fn unify_line_ends(text: Str) -> Text { text.replace("\r\n", "\n").replace("\r", "\n") }
-
-// Some editors show these as line ends and others don't, so the text after one in a comment may or
-// may not be meant as a statement.
-fn is_soft_break(c: Char) -> Bool { c is '\u{b}' | '\u{c}' | '\u{85}' | '\u{2028}' | '\u{2029}' }
-
-fn Statement.has_break_in_comment(self) -> Bool {
-  @comment.trim_end().chars.any(c => is_soft_break(c))
-}
-
-fn split_statement(line: Str) -> Statement {
-  claim result.keyword == format.line_of(line).keyword and result.rest == format.line_of(line).rest
-
-  (code, comment) = line.cut('#')
-  (keyword, rest) = split_first_word(code)
-  Statement { code, keyword, rest, comment: comment else "" }
-}
-
-fn split_first_word(text: Str) -> (Str, Str) {
-  claim result.0 == first_word(text) and result.1 == after_first_word(text)
-
-  trimmed = text.trim()
-  word = trimmed.words().first() else ""
-  (word, trimmed[word.size..].trim())
-}
-
+// Gives each name an id, in the order of the names' first `screen` lines.
 fn number_screens(statements: [Statement]) -> Map<Text, ScreenId> {
   claim is_numbered(result) and has_names(result, given(as_lines(statements), "screen"))
 
@@ -135,8 +75,7 @@ fn number_screens(statements: [Statement]) -> Map<Text, ScreenId> {
   for index, statement in statements {
     invariant is_numbered(ids) and has_names(ids, given(lines[..index], "screen"))
 
-    if statement.keyword != "screen" { continue }
-    (name, _) = split_first_word(statement.rest)
+    name = statement.declared_name() else continue
     if not ids.has(name) { ids[name] = ids.size }
   }
 
@@ -147,21 +86,19 @@ fn Draft.add(edit self, statement: Statement, line: Int) {
   claim if succeeds { takes_in(old self, self, as_line(statement)) }
   claim identical(@ids, old @ids)
 
-  if statement.has_break_in_comment() { fail Problem.break_in_comment }
-  match statement.keyword {
-    "" => {}
-    "screen" => @add_screen(statement.rest, line)
-    "tap" => @add_tap(statement.rest, line)
-    "on" => @add_handler(statement.rest, line)
-    "start" => {
+  match statement.kind() {
+    :blank => {}
+    :screen => @add_screen(statement.rest, line)
+    :tap => @add_tap(statement.rest, line)
+    :on => @add_handler(statement.rest, line)
+    :start => {
       if @start is not none { fail Problem.repeated("start") }
       @start = @find_screen(statement.rest)
     }
-    "home" => {
+    :home => {
       if @home is not none { fail Problem.repeated("home") }
       @home = @find_screen(statement.rest)
     }
-    else => fail Problem.unknown_statement(statement.keyword)
   }
 }
 
@@ -170,12 +107,16 @@ fn Draft.add_screen(edit self, text: Str, line: Int) {
   claim if succeeds { adds_screen(@ids, old @screens, @screens, text) }
 
   (name, amount) = split_first_word(text)
-  if @find_screen(name) < @screens.size { fail Problem.repeated("screen {name}") }
+  if @is_declared(@find_screen(name)) { fail Problem.repeated("screen {name}") }
   cost = memory.parse_cost(amount) else fail Problem.bad_cost
   check_spelling(edit @names, name, line)
   @labels = Spellings()
   @screens.push(Screen { name, cost })
 }
+
+// Whether a `screen` line for this id has been read. Ids follow the order of those lines, so the
+// screens that have been read have the lowest ones.
+fn Draft.is_declared(self, screen: ScreenId) -> Bool { screen < @screens.size }
 
 fn Draft.add_tap(edit self, text: Str, line: Int) {
   claim identical(@ids, old @ids) and @start == old @start and @home == old @home

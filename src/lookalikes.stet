@@ -16,15 +16,12 @@ pub fn Spellings.add(edit self, word: Str, line: Int) -> Sighting? {
   if first.word == word { none } else { first }
 }
 
-// The first word that looks like this one, however it's spelled.
-pub fn Spellings.find(self, word: Str) -> Sighting? { @first.get(appearance(word)) }
-
 pub fn has_nothing_to_see(word: Str) -> Bool {
   word.chars.all(c => c.is_space() or is_control_or_zero_width(c))
 }
 
 // What a person sees of a word: all spaces are alike, and none shows at either end.
-fn appearance(word: Str) -> Text {
+pub fn appearance(word: Str) -> Text {
   var seen = ""
   for c in word.chars {
     if c.is_space() { seen.push(' ') } else if not is_control_or_zero_width(c) { seen.push_char(c) }

@@ -2,12 +2,6 @@
 // so far say and nothing else, and by the last one every numbered name has its screen.
 part of description
 
-spec fn as_line(statement: Statement) -> Line {
-  Line { keyword: statement.keyword, rest: statement.rest }
-}
-
-spec fn as_lines(statements: [Statement]) -> [Line] { statements.map(each => as_line(each)) }
-
 // Each name's id is its position in the map.
 spec fn is_numbered(ids: Map<Text, ScreenId>) -> Bool {
   every name, id in ids { is_named(ids.keys(), id, name) }
