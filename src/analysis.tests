@@ -167,7 +167,7 @@ test "the taps build the peak on a phone, which finds no heavier stack and no sh
   for seed in 0..5000 { check_against_phone(sample_app(shape, seed)) }
 }
 
-test "the same holds for any seed" (shape: Shape, seed: u32) {
+test "the peak agrees with a phone for any seed" (shape: Shape, seed: u32) {
   check_against_phone(sample_app(shape, seed))
 }
 

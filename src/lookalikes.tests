@@ -2,7 +2,36 @@
 // hand, and owe nothing to the reader's idea of what can be seen.
 import random
 import ./description { parse }
-import ./mistakes { Mistake }
+import ./mistakes { Mistake, refusal }
+
+// This app grows forever if Pin's result is the one that Pay waits for.
+fn pay_and_pin(awaited: Str, returned: Str) -> Text {
+  """
+    screen Pay 1 MB
+      tap Send -> push Pin
+      on {awaited} -> push Pay
+    screen Pin 1 MB
+      tap Enter -> return {returned} # the PIN is right
+    """
+}
+
+test "a result can't miss its `on` by a difference that nobody can see" {
+  (plain, odd) = each(("ok", "ok\u{a0}"), ("ok", "\u{200b}ok"), ("re\u{e7}u", "rec\u{327}u"))
+  expect parse(pay_and_pin(plain, odd)) fails Mistake { line: 5, .. }
+  expect parse(pay_and_pin(odd, plain)) fails Mistake { line: 5, .. }
+}
+
+test "a refusal shows the characters that can't be seen" {
+  expect refusal(pay_and_pin("ok", "ok\u{a0}"))
+    == `5: "ok<U+00A0>" looks like "ok" on line 3, but is spelled differently`
+  expect refusal(pay_and_pin("ok", "\u{200b}")) == `5: "<U+200B>" has no character that can be seen`
+}
+
+test "words may look alike where one couldn't be taken for the other" {
+  expect parse("screen A 1 MB\ntap Go -> home\nscreen B 1 MB\ntap Go\u{a0} -> home") succeeds
+  expect parse("screen ok\u{200b} 1 MB\ntap ok\u{a0} -> return ok") succeeds
+  expect parse(pay_and_pin("re\u{e7}u", each("Re\u{e7}u", "recu", "re\u{a0}\u{e7}u"))) succeeds
+}
 
 // Each row is one word, with its accents typed in different ways.
 const words: List<List<Text>> = [
@@ -77,7 +106,7 @@ test "two words are refused if they only look the same, and accepted if they loo
   for seed in 0..500 { check_spellings(seed) }
 }
 
-test "the same holds for any seed" (seed: u32) { check_spellings(seed) }
+test "two words are told apart by their looks for any seed" (seed: u32) { check_spellings(seed) }
 
 test "a word that can't be seen at all is refused" {
   word = "{each((blanks + unseen).char_list())}"

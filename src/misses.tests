@@ -84,6 +84,6 @@ test "the taps end in the miss on a phone, which finds no nearer one, and none i
   expect 500 < miss_count < 4500  // Both answers are well tried.
 }
 
-test "the same holds for any seed" (shape: Shape, seed: u32) {
+test "the miss agrees with a phone for any seed" (shape: Shape, seed: u32) {
   _ = check_against_phone(sample_app(shape, seed))
 }

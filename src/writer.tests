@@ -3,6 +3,8 @@
 import random
 import ./app { Action, App, Screen }
 
+pub const line_ends: List<Text> = ["\n", "\r\n", "\r"]
+
 // Words that a careless reader could take for a keyword, a cost or one another.
 const words: List<Text> = [
   "Pay",
