@@ -69,9 +69,9 @@ pub fn analyze(app: App, budget: Budget? = none) -> Analysis {
 
   survey = Survey(app)
   if not replay.check_moves(app, survey.summaries.moves) { panic("every move can be made") }
+  is_shown = shown.find(app, survey.summaries)
   miss = misses.find(app, survey)
   if loops.find(app, survey) is some(found) {
-    is_shown = shown.find_unbounded(app, survey.summaries)
     return Analysis { survey, verdict: :unbounded(found), miss, is_shown }
   }
 
@@ -79,7 +79,6 @@ pub fn analyze(app: App, budget: Budget? = none) -> Analysis {
   peak = peaks.find(app, survey, beneath)
   evidence = Evidence { summaries: survey.summaries.by_screen, beneath }
   if not ceiling.check(app, evidence, peak.kilobytes) { panic("no stack is heavier than the peak") }
-  is_shown = shown.find(app, survey.summaries, beneath)
 
   // The peak's taps really produce it, so no doubt can excuse a peak that's over budget.
   if budget is some(allowed) and peak.kilobytes > allowed.kilobytes {

@@ -29,33 +29,13 @@ test "the check rejects evidence that leaves out a screen or what's beneath it" 
   expect not check(app, Evidence { summaries, beneath }, 101)
 }
 
-test "the check rejects summaries that hide a screen by missing a return" {
-  app = description.parse(text)
-  var summaries = summarize(app).by_screen
-  _ = summaries[0].onward.swap_remove(:push(3))
-  for screen in 1..each(1..4) { summaries[screen].returns.clear() }
-  beneath: List<Int?> = [0, 1, 1, none]
-  expect not check(app, Evidence { summaries, beneath }, 21)
-}
-
-test "the check rejects summaries that hide a screen by missing a `back to`" {
+test "the check counts a screen that only a `back to` leads to" {
   app = description.parse(
     text
       .replace("return paid", "back to Home with paid")
       .replace("replace", each("replace", "push"))
   )
-  var summaries = summarize(app).by_screen
-  expect check(app, Evidence { summaries, beneath: [0, 1, 11, 1] }, 101)
-  _ = summaries[0].onward.swap_remove(:push(3))
-  for screen in 1..each(1..4) { summaries[screen].goes_back.clear() }
-  expect not check(app, Evidence { summaries, beneath: [0, 1, 11, none] }, 31)
-}
-
-test "with no limit, the check accepts a growing loop, but not evidence that leaves out a screen" {
-  app = description.parse("{text}\ntap again -> push Home\nscreen Unused 1 KB")
   summaries = summarize(app).by_screen
-  var beneath: List<Int?> = [0, 0, 0, 0, none]
-  expect check(app, Evidence { summaries, beneath }, none)
-  beneath[each(0..4)] = none
-  expect not check(app, Evidence { summaries, beneath }, none)
+  expect check(app, Evidence { summaries, beneath: [0, 1, 11, 1] }, 101)
+  expect not check(app, Evidence { summaries, beneath: [0, 1, 11, none] }, 31)
 }

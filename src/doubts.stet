@@ -1,6 +1,6 @@
 // Finds cause to doubt a peak: a sign that the app which was meant isn't the one that was counted.
 import ./app { App, Result, ScreenId }
-import ./ceiling { lists_every_delivery }
+import ./completeness { lists_every_delivery }
 import ./misses { Miss }
 import ./navigation { Taps, can_be_shown, can_show_every_screen, ends_by_delivering, handler }
 import ./shown

@@ -101,6 +101,24 @@ pub spec fn ends_by_delivering(app: App, labels: [Text], screen: Int, outcome: S
   delivers(app, stack, action, screen, outcome)
 }
 
+// The push, the replace or the trip home that an action ends in, once any handlers have run, and
+// the screen that makes it.
+pub spec fn opening_during(app: App, stack: [Int], action: Action) -> (Int, Action)? {
+  decreases stack.size
+
+  top = try stack.last()
+  (:return_with(outcome) | :back_to(_, outcome)) = action else return (top, action)
+  left = uncovered(stack, action)
+  opening_during(app, left, try handler(app, try left.last(), outcome))
+}
+
+// The same, for the last of these taps from launch.
+pub spec fn last_opening(app: App, labels: [Text]) -> (Int, Action)? {
+  last = try labels.last()
+  stack = after_taps(app, [app.start], labels[..labels.size - 1])
+  opening_during(app, stack, try tap_action(app, try stack.last(), last))
+}
+
 // The screen that misses while the top screen performs an action, and the destination that it
 // misses. That includes a miss by a handler which the action fires.
 pub spec fn miss_during(app: App, stack: [Int], action: Action) -> (Int, Int)? {

@@ -10,7 +10,6 @@ import ./misses { Miss }
 import ./moves { Move, MoveId, split }
 import ./parts
 import ./peaks { Peak }
-import ./survey { Survey }
 
 data Section { title: Text, lines: List<Text> }
 
@@ -38,7 +37,7 @@ pub fn write(app: App, analysis: Analysis) -> Text {
   if analysis.miss is some(miss) { sections.push(describe_miss(app, moves, miss, numbers)) }
   sections.append(describe_parts(app, moves, numbers))
 
-  flows = flow_lines(app, analysis.survey)
+  flows = flow_lines(app, analysis)
   if not flows.is_empty() {
     sections.push(section("How each nested flow can return:", flows))
   }
@@ -131,12 +130,11 @@ fn stack_lines(app: App, stack: [ScreenId]) -> List<Text> {
 }
 
 // A nested flow starts at each screen that the user can push.
-fn flow_lines(app: App, survey: Survey) -> List<Text> {
+fn flow_lines(app: App, analysis: Analysis) -> List<Text> {
+  survey = analysis.survey
   var pushed = Set<ScreenId>()
   for move in survey.summaries.moves {
-    if move.action is :push(target) and survey.from_start.reaches(move.screen) {
-      _ = pushed.add(target)
-    }
+    if move.action is :push(target) and analysis.is_shown[move.screen] { _ = pushed.add(target) }
   }
 
   var lines = List<Text>()

@@ -2,7 +2,7 @@
 // the one that was written, or may miss. This checks that both keep to a limit and never miss, by
 // supposing that every `on` fires.
 import ./app { Action, App, Screen, ScreenId }
-import ./ceiling { Evidence, is_never_exceeded }
+import ./ceiling { Evidence, is_allowed, is_never_exceeded }
 import ./navigation {
   Taps, after_taps, cost, down_to, handler, last_miss, miss_during, perform, tap_action, uncovered,
   weight,
@@ -95,11 +95,11 @@ fn check_action(app: App, evidence: Evidence, screen: ScreenId, most: Int, actio
 
   goes_back = evidence.summaries[screen].goes_back
   match action {
-    :push(target) => allows(evidence, target, most + app.screens[screen].cost)
+    :push(target) => evidence.allows(target, most + app.screens[screen].cost)
       and evidence.summaries[target].goes_back.all(
         (exit, _) => exit.0 == screen or goes_back.has(exit)
       )
-    :replace(target) => allows(evidence, target, most)
+    :replace(target) => evidence.allows(target, most)
       and evidence.summaries[target].goes_back.all((exit, _) => goes_back.has(exit))
     :home => allows_alone(evidence, app.home)
     :return_with(_) => true
@@ -107,15 +107,9 @@ fn check_action(app: App, evidence: Evidence, screen: ScreenId, most: Int, actio
   }
 }
 
-fn allows(evidence: Evidence, screen: ScreenId, kilobytes: Int) -> Bool {
-  claim result == is_allowed(evidence, screen, kilobytes)
-
-  evidence.beneath.get(screen) is some(some(most)) and kilobytes <= most
-}
-
 // Whether the evidence allows for a screen being at the bottom of the stack.
 fn allows_alone(evidence: Evidence, screen: ScreenId) -> Bool {
   claim if result { is_allowed_alone(evidence, screen) }
 
-  allows(evidence, screen, 0) and evidence.summaries[screen].goes_back.is_empty()
+  evidence.allows(screen, 0) and evidence.summaries[screen].goes_back.is_empty()
 }

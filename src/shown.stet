@@ -1,7 +1,7 @@
 // Settles which screens taps can show, and takes nothing on trust from the searches. It follows
 // each move once, since replaying a route to every screen would take quadratic time.
 import ./app { App, ScreenId }
-import ./ceiling { Evidence, lists_every_screen }
+import ./completeness { lists_every_delivery, lists_every_opening }
 import ./navigation { can_be_shown }
 import ./replay { all_justified }
 import ./summaries { Summaries }
@@ -12,30 +12,17 @@ pub spec fn is_exact(app: App, is_shown: [Bool]) -> Bool {
     and every screen in 0..is_shown.size { is_shown[screen] == can_be_shown(app, screen) }
 }
 
-// For each screen, whether some taps can show it.
-pub fn find(app: App, summaries: Summaries, beneath: [Int?]) -> List<Bool> {
-  proved require all_justified(app, summaries.moves), lists_every_screen(app, beneath)
-  claim is_exact(app, result)
-
-  is_shown = follow_moves(app, summaries)
-  for screen, most in beneath {
-    if most is not none and not is_shown[screen] {
-      panic("moves lead to each screen that's listed")
-    }
-  }
-
-  is_shown
-}
-
-// The same for an app with no peak, whose summaries haven't been checked yet.
-pub fn find_unbounded(app: App, summaries: Summaries) -> List<Bool> {
+// For each screen, whether some taps can show it. The check which rules out the other screens also
+// shows that the summaries leave nothing out, so callers may rely on that too.
+pub fn find(app: App, summaries: Summaries) -> List<Bool> {
   proved require all_justified(app, summaries.moves)
   claim is_exact(app, result)
+  claim lists_every_delivery(app, summaries.by_screen)
+  claim lists_every_opening(app, summaries.by_screen)
 
   is_shown = follow_moves(app, summaries)
-  beneath: List<Int?> = is_shown.map(is_marked => if is_marked { 0 } else { none })
-  if not ceiling.check(app, Evidence { summaries: summaries.by_screen, beneath }, none) {
-    panic("no taps show another screen")
+  if not completeness.check(app, summaries.by_screen, is_shown) {
+    panic("no taps lead outside the summaries")
   }
 
   is_shown

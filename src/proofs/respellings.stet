@@ -3,12 +3,6 @@
 // can't miss.
 part of respellings
 
-spec fn is_allowed(evidence: Evidence, screen: Int, kilobytes: Int) -> Bool {
-  0 <= screen < evidence.beneath.size
-    and evidence.beneath[screen] is some(most)
-    and kilobytes <= most
-}
-
 // Whether the evidence says that `destination` has to be beneath the screen.
 spec fn needs(evidence: Evidence, screen: Int, destination: Int) -> Bool {
   0 <= screen < evidence.summaries.size
