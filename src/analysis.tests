@@ -11,7 +11,7 @@ import ./samples {
 fn peak_of(text: Str) -> Text {
   app = description.parse(text)
   analysis = analyze(app)
-  (:bounded(peak) | :unsure(peak, _)) = analysis.verdict else return "unbounded"
+  :bounded(peak, _) = analysis.verdict else return "unbounded"
   names = peak.stack.map(screen => app.screens[screen].name).join(" ")
   "{peak.kilobytes}: {names}, by {labels(analysis.survey.summaries.moves, peak.route).join(" ")}"
 }
@@ -150,7 +150,7 @@ fn check_against_phone(app: App) {
   analysis = analyze(app)
 
   // loops.tests checks the rest.
-  (:bounded(peak) | :unsure(peak, _)) = analysis.verdict else return
+  :bounded(peak, _) = analysis.verdict else return
   taps = labels(analysis.survey.summaries.moves, peak.route)
   var phone = Phone { stack: [app.start] }
   phone.tap_all(app, taps)
@@ -196,7 +196,7 @@ fn respell_return(edit rng: random.Rng, edit action: Action) {
 const spellings: List<Text> = ["yes", "no", "later"]
 
 fn check_respellings(app: App, seed: Int) {
-  (:bounded(peak) | :unsure(peak, :unshown_screen)) = analyze(app).verdict else return
+  :bounded(peak, :sure | :unsure(:unshown_screen)) = analyze(app).verdict else return
   var rng = random.new(seed)
   for _ in 0..5 {
     meant = respell(edit rng, app)
@@ -216,13 +216,14 @@ test "once each miss and unfired `on` is removed, only a screen that's never sho
   var unsure_count = 0
   for seed in 0..2000 {
     var app = without_misses(sample_app(shape, seed))
-    :unsure(before, :miss | :unfired_handler) = analyze(app).verdict else continue
+    :bounded(before, :unsure(:miss | :unfired_handler)) = analyze(app).verdict else continue
     unsure_count += 1
     app = without_unfired_handlers(app)
     trimmed = without_unshown_screens(app)
-    expect analyze(trimmed).verdict is :bounded(after) and after.kilobytes == before.kilobytes
+    expect analyze(trimmed).verdict is :bounded(after, :sure)
+      and after.kilobytes == before.kilobytes
     if trimmed.screens.size < app.screens.size {
-      expect analyze(app).verdict is :unsure(peak, :unshown_screen)
+      expect analyze(app).verdict is :bounded(peak, :unsure(:unshown_screen))
         and peak.kilobytes == before.kilobytes
     }
 

@@ -2,7 +2,8 @@ import ./analysis { analyze }
 import ./description
 
 fn doubt_in(text: Str) -> Doubt? {
-  if analyze(description.parse(text)).verdict is :unsure(_, doubt) { doubt } else { none }
+  verdict = analyze(description.parse(text)).verdict
+  if verdict is :bounded(_, :unsure(doubt)) { doubt } else { none }
 }
 
 test "an `on` may be fired by another `on`, with no tap of its own" {

@@ -58,15 +58,15 @@ fn main() -> u8 {
         misses.is_produced(described, found.survey.summaries.moves, miss)
       })
         and match found.verdict {
-          :bounded(peak) | :within_budget(peak, _) => result == 0
+          :bounded(peak, :sure | :within_budget(_)) => result == 0
             and ceiling.is_never_exceeded(described, peak.kilobytes)
             and respellings.no_spelling_exceeds(described, peak.kilobytes)
             and respellings.no_spelling_misses(described)
             and navigation.can_show_every_screen(described)
-          :over_budget(peak, budget) => result == 4
+          :bounded(peak, :over_budget(budget)) => result == 4
             and peaks.is_produced(described, found.survey.summaries.moves, peak)
             and peak.kilobytes > budget.kilobytes
-          :unsure(peak, doubt) => result == 3
+          :bounded(peak, :unsure(doubt)) => result == 3
             and ceiling.is_never_exceeded(described, peak.kilobytes)
             and doubts.is_founded(described, found.miss, doubt)
           :unbounded(growing) =>
@@ -108,9 +108,9 @@ fn main() -> u8 {
   }
 
   match analysis.verdict {
-    :bounded(_) | :within_budget(_, _) => exit_bounded
-    :over_budget(_, _) => exit_over_budget
-    :unsure(_, _) => exit_unsure
+    :bounded(_, :sure | :within_budget(_)) => exit_bounded
+    :bounded(_, :over_budget(_)) => exit_over_budget
+    :bounded(_, :unsure(_)) => exit_unsure
     :unbounded(_) => exit_unbounded
   }
 }

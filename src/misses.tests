@@ -66,7 +66,8 @@ fn check_against_phone(app: App) -> Bool {
   }
 
   taps = labels(analysis.survey.summaries.moves, miss.steps)
-  expect taps.size == distances.min() and analysis.verdict is :unsure(_, :miss) | :unbounded(_)
+  expect taps.size == distances.min()
+    and analysis.verdict is :bounded(_, :unsure(:miss)) | :unbounded(_)
   var phone = Phone { stack: [app.start] }
   phone.tap_all(app, taps[..taps.size - 1])
   expect phone.tap(app, taps[taps.size - 1]).last() is some(:missed(screen, destination, _))

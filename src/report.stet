@@ -1,7 +1,7 @@
 // Writes an analysis for a developer to read.
 import printf
 import unicode
-import ./analysis { Analysis }
+import ./analysis { Analysis, Judgment }
 import ./app { App, Result, ScreenId }
 import ./doubts { Doubt }
 import ./loops { Loop }
@@ -17,20 +17,7 @@ pub fn write(app: App, analysis: Analysis) -> Text {
   moves = analysis.survey.summaries.moves
   numbers = parts.choose(moves, listed_moves(analysis))
   var sections = match analysis.verdict {
-    :bounded(peak) => describe_peak(app, moves, peak, numbers, "Bounded: {describe_limit(peak)}.")
-    :within_budget(peak, budget) => {
-      headline = "Within budget: {describe_limit(peak)}, and {describe_budget(budget)}."
-      describe_peak(app, moves, peak, numbers, headline)
-    }
-    :over_budget(peak, budget) => {
-      held = memory.format(peak.kilobytes)
-      headline = "Over budget: the stack can hold {held}, but only {describe_budget(budget)}."
-      describe_peak(app, moves, peak, numbers, headline)
-    }
-    :unsure(peak, doubt) => {
-      headline = "Unsure: {describe_limit(peak)} as written, but {describe_doubt(doubt)}."
-      describe_peak(app, moves, peak, numbers, headline)
-    }
+    :bounded(peak, judgment) => describe_peak(app, moves, peak, numbers, judgment)
     :unbounded(found) => describe_loop(app, moves, found, numbers)
   }
 
@@ -47,7 +34,17 @@ pub fn write(app: App, analysis: Analysis) -> Text {
   sections.map(each => each.text()).join("\n")
 }
 
-fn describe_limit(peak: Peak) -> Text { "the stack holds at most {memory.format(peak.kilobytes)}" }
+fn headline(peak: Peak, judgment: Judgment) -> Text {
+  held = memory.format(peak.kilobytes)
+  limit = "the stack holds at most {held}"
+  match judgment {
+    :sure => "Bounded: {limit}."
+    :within_budget(budget) => "Within budget: {limit}, and {describe_budget(budget)}."
+    :over_budget(budget) =>
+      "Over budget: the stack can hold {held}, but only {describe_budget(budget)}."
+    :unsure(doubt) => "Unsure: {limit} as written, but {describe_doubt(doubt)}."
+  }
+}
 
 fn describe_budget(budget: Budget) -> Text { "{memory.format(budget.kilobytes)} is allowed" }
 
@@ -60,8 +57,7 @@ table describe_doubt(doubt: Doubt) -> Str {
 // All the moves whose taps the report lists, which share one set of parts.
 fn listed_moves(analysis: Analysis) -> List<MoveId> {
   var listed = match analysis.verdict {
-    :bounded(peak) | :within_budget(peak, _) | :over_budget(peak, _) | :unsure(peak, _) =>
-      copy peak.route
+    :bounded(peak, _) => copy peak.route
     :unbounded(found) => found.lead_in + found.repeated
   }
 
@@ -74,10 +70,10 @@ fn describe_peak(
   moves: [Move],
   peak: Peak,
   numbers: Map<MoveId, Int>,
-  headline: Str,
+  judgment: Judgment,
 ) -> List<Section> {
   [
-    section(headline, []),
+    section(headline(peak, judgment), []),
     section("Heaviest stack, bottom first:", stack_lines(app, peak.stack)),
     section("Taps from launch:", tap_lines(app, moves, peak.route, numbers)),
   ]

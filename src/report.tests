@@ -106,7 +106,7 @@ test "a larger app gets an answer too, and its printed taps give the printed num
   for seed in 0..500 {
     app = if goes_back { going_back(large_app(seed), seed) } else { large_app(seed) }
     check_report(app)
-    if analysis.analyze(app).verdict is :bounded(peak) | :unsure(peak, _) and peak.stack.size > 5 {
+    if analysis.analyze(app).verdict is :bounded(peak, _) and peak.stack.size > 5 {
       bounded_count += 1
     }
   }
