@@ -13,25 +13,62 @@ import ./peaks { Peak }
 
 data Section { title: Text, lines: List<Text> }
 
+// What the sections are written from.
+type Report {
+  app: read App,
+  analysis: read Analysis,
+  moves: [Move],
+  part_numbers: Map<MoveId, Int>,  // for the moves that are listed once, as parts
+}
+
 pub fn write(app: App, analysis: Analysis) -> Text {
   moves = analysis.survey.summaries.moves
-  numbers = parts.choose(moves, listed_moves(analysis))
-  var sections = match analysis.verdict {
-    :bounded(peak, judgment) => describe_peak(app, moves, peak, numbers, judgment)
-    :unbounded(found) => describe_loop(app, moves, found, numbers)
+  report = Report {
+    app,
+    analysis,
+    moves,
+    part_numbers: parts.choose(moves, listed_moves(analysis)),
   }
 
-  if analysis.miss is some(miss) { sections.push(describe_miss(app, moves, miss, numbers)) }
-  sections.append(describe_parts(app, moves, numbers))
+  report.sections().map(each => each.text()).join("\n")
+}
 
-  flows = flow_lines(app, analysis)
+// All the moves whose taps the report lists, which share one set of parts.
+fn listed_moves(analysis: Analysis) -> List<MoveId> {
+  var listed = match analysis.verdict {
+    :bounded(peak, _) => copy peak.route
+    :unbounded(found) => found.lead_in + found.repeated
+  }
+
+  if analysis.miss is some(miss) { listed.extend(miss.steps) }
+  listed
+}
+
+fn Report.sections(self) -> List<Section> {
+  var sections = match @analysis.verdict {
+    :bounded(peak, judgment) => @describe_peak(peak, judgment)
+    :unbounded(found) => @describe_loop(found)
+  }
+
+  if @analysis.miss is some(miss) { sections.push(@describe_miss(miss)) }
+  sections.append(@describe_parts())
+
+  flows = @flow_lines()
   if not flows.is_empty() {
     sections.push(section("How each nested flow can return:", flows))
   }
 
-  not_counted = not_counted_lines(app, analysis)
+  not_counted = @not_counted_lines()
   if not not_counted.is_empty() { sections.push(section("Not counted:", not_counted)) }
-  sections.map(each => each.text()).join("\n")
+  sections
+}
+
+fn Report.describe_peak(self, peak: Peak, judgment: Judgment) -> List<Section> {
+  [
+    section(headline(peak, judgment), []),
+    section("Heaviest stack, bottom first:", @stack_lines(peak.stack)),
+    section("Taps from launch:", @tap_lines(peak.route)),
+  ]
 }
 
 fn headline(peak: Peak, judgment: Judgment) -> Text {
@@ -54,71 +91,46 @@ table describe_doubt(doubt: Doubt) -> Str {
   :unshown_screen  => "a screen is never shown"
 }
 
-// All the moves whose taps the report lists, which share one set of parts.
-fn listed_moves(analysis: Analysis) -> List<MoveId> {
-  var listed = match analysis.verdict {
-    :bounded(peak, _) => copy peak.route
-    :unbounded(found) => found.lead_in + found.repeated
-  }
-
-  if analysis.miss is some(miss) { listed.extend(miss.steps) }
-  listed
-}
-
-fn describe_peak(
-  app: App,
-  moves: [Move],
-  peak: Peak,
-  numbers: Map<MoveId, Int>,
-  judgment: Judgment,
-) -> List<Section> {
-  [
-    section(headline(peak, judgment), []),
-    section("Heaviest stack, bottom first:", stack_lines(app, peak.stack)),
-    section("Taps from launch:", tap_lines(app, moves, peak.route, numbers)),
-  ]
-}
-
-fn describe_loop(app: App, moves: [Move], found: Loop, numbers: Map<MoveId, Int>) -> List<Section> {
-  name = app.screens[found.screen].name
+fn Report.describe_loop(self, found: Loop) -> List<Section> {
   [
     section("Unbounded: a loop adds {memory.format(found.growth)} each time it's repeated.", []),
-    section("Taps from launch:", tap_lines(app, moves, found.lead_in, numbers)),
-    section("Then repeat:", tap_lines(app, moves, found.repeated, numbers)),
-    section("Left beneath {name} each time:", stack_lines(app, found.left_behind)),
+    section("Taps from launch:", @tap_lines(found.lead_in)),
+    section("Then repeat:", @tap_lines(found.repeated)),
+    section("Left beneath {@name(found.screen)} each time:", @stack_lines(found.left_behind)),
   ]
 }
 
-fn describe_miss(app: App, moves: [Move], miss: Miss, numbers: Map<MoveId, Int>) -> Section {
-  what = "{app.screens[miss.screen].name} misses {app.screens[miss.destination].name}"
-  section("{what} after these taps from launch:", tap_lines(app, moves, miss.steps, numbers))
+fn Report.describe_miss(self, miss: Miss) -> Section {
+  title = "{@name(miss.screen)} misses {@name(miss.destination)} after these taps from launch:"
+  section(title, @tap_lines(miss.steps))
 }
 
-fn describe_parts(app: App, moves: [Move], numbers: Map<MoveId, Int>) -> List<Section> {
-  numbers.map((id, number) => {
+fn Report.describe_parts(self) -> List<Section> {
+  @part_numbers.map((id, number) => {
     (:nested(first, second) | :relayed(first, second)) =
-      moves[id].recipe else panic("a part is longer than one tap")
-    section("Part {number}:", tap_lines(app, moves, [first, second], numbers))
+      @moves[id].recipe else panic("a part is longer than one tap")
+    section("Part {number}:", @tap_lines([first, second]))
   })
 }
 
-fn tap_lines(app: App, moves: [Move], route: [MoveId], numbers: Map<MoveId, Int>) -> List<Text> {
+fn Report.tap_lines(self, route: [MoveId]) -> List<Text> {
   if route.is_empty() { return ["(none)"] }
   var lines = List<Text>()
-  for index, id in split(moves, route, numbers) {
-    step = if moves[id].recipe is :tap(label) { "tap {label}" } else { "do part {numbers[id]}" }
-    lines.push("{index + 1}. On {app.screens[moves[id].screen].name}, {step}")
+  for index, id in split(@moves, route, @part_numbers) {
+    move = @moves[id]
+    step = if move.recipe is :tap(label) { "tap {label}" } else { "do part {@part_numbers[id]}" }
+    lines.push("{index + 1}. On {@name(move.screen)}, {step}")
   }
 
   lines
 }
 
-fn stack_lines(app: App, stack: [ScreenId]) -> List<Text> {
+fn Report.stack_lines(self, stack: [ScreenId]) -> List<Text> {
   var rows = List<List<Text>>()
   for id in stack {
     // The table would drop a direction mark, so replace it first, as the rest of the report does.
-    name = printf.replace_control_chars(app.screens[id].name)
-    rows.push([name, memory.format(app.screens[id].cost)])
+    name = printf.replace_control_chars(@name(id))
+    rows.push([name, memory.format(@app.screens[id].cost)])
   }
 
   // `lines` would take a U+FEFF that begins the first name for a byte-order mark, and drop it.
@@ -126,17 +138,16 @@ fn stack_lines(app: App, stack: [ScreenId]) -> List<Text> {
 }
 
 // A nested flow starts at each screen that the user can push.
-fn flow_lines(app: App, analysis: Analysis) -> List<Text> {
-  survey = analysis.survey
+fn Report.flow_lines(self) -> List<Text> {
   var pushed = Set<ScreenId>()
-  for move in survey.summaries.moves {
-    if move.action is :push(target) and analysis.is_shown[move.screen] { _ = pushed.add(target) }
+  for move in @moves {
+    if move.action is :push(target) and @analysis.is_shown[move.screen] { _ = pushed.add(target) }
   }
 
   var lines = List<Text>()
   for id in pushed.keys().sorted() {
-    flow = app.screens[id].name
-    summary = survey.summaries.by_screen[id]
+    flow = @name(id)
+    summary = @analysis.survey.summaries.by_screen[id]
     if not summary.returns.is_empty() {
       lines.push("{flow} {describe_results(summary.returns.keys().sorted())}")
     } else if summary.goes_back.is_empty() {
@@ -145,7 +156,7 @@ fn flow_lines(app: App, analysis: Analysis) -> List<Text> {
 
     for (destination, result) in summary.goes_back.keys().sorted() {
       ending = if result.is_empty() { "" } else { " with {result}" }
-      lines.push("{flow} goes back to {app.screens[destination].name}{ending}")
+      lines.push("{flow} goes back to {@name(destination)}{ending}")
     }
   }
 
@@ -158,29 +169,31 @@ fn describe_results(results: [Result]) -> Text {
 
 // A misspelled result, a forgotten tap or a miss hides screens from the peak, so say what was left
 // out.
-fn not_counted_lines(app: App, analysis: Analysis) -> List<Text> {
-  survey = analysis.survey
-  missable = analysis.miss.map(_ => misses.destinations_by_screen(app, survey))
+fn Report.not_counted_lines(self) -> List<Text> {
+  survey = @analysis.survey
+  missable = @analysis.miss.map(_ => misses.destinations_by_screen(@app, survey))
   var lines = List<Text>()
-  for id, screen in app.screens {
-    if not analysis.is_shown[id] {
+  for id, screen in @app.screens {
+    if not @analysis.is_shown[id] {
       lines.push("{screen.name} is never shown")
       continue
     }
 
-    for result in survey.summaries.unreceived_by(app, id) {
+    for result in survey.summaries.unreceived_by(@app, id) {
       lines.push("{screen.name} never receives {result}")
     }
 
     if missable is some(destinations) {
       for destination in destinations[id] {
-        lines.push("{screen.name} can miss {app.screens[destination].name}")
+        lines.push("{screen.name} can miss {@name(destination)}")
       }
     }
   }
 
   lines
 }
+
+fn Report.name(self, screen: ScreenId) -> Str { @app.screens[screen].name }
 
 fn section(take title: Text, take lines: List<Text>) -> Section { Section { title, lines } }
 
