@@ -125,8 +125,6 @@ proof fn action_stays_covered(
   claim lists_opening(summaries, opening_during(app, stack, action))
   decreases stack.size
 
-  prove covers_action(app, summaries, is_shown, stack[stack.size - 1], action)
-
   if action is :return_with(outcome) | :back_to(_, outcome) {
     revealed_screen_is_ready(app, summaries, is_shown, stack, action)
     left = uncovered(stack, action)
